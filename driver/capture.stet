@@ -1,0 +1,76 @@
+// Gets frames from the sensor, singly or averaged.
+
+import ../instrument { Exposure, Hardware, Instrument, Temperature }
+import ./accumulator { Accumulator }
+import ./pixels { Pixel }
+import ./refusal { Refusal }
+import ./settings { Settings }
+
+// An average of frames, and the conditions that it was taken in.
+pub data Reading {
+  mean: List<i32>,
+  exposure: Exposure,
+  temperature: Temperature,  // Just after the last frame.
+  started: Duration,
+  ended: Duration,
+}
+
+// Sets the exposure and drops the leftover frame. That's done even if the exposure is the same as
+// before, since the lamp, the shutter or the sample may have changed, or a command may have failed.
+fn begin(exposure: Exposure, edit scratch: [u16]) {
+  Instrument.set_exposure(exposure)
+  Instrument.read_frame(edit scratch)
+}
+
+pub fn single(exposure: Exposure, edit frame: [u16]) {
+  begin(exposure, edit frame)
+  Instrument.read_frame(edit frame)
+}
+
+// Averages `settings.frames` frames, reading another in place of each one that's saturated.
+pub fn average(
+  hardware: Hardware,
+  settings: Settings,
+  map: [Pixel],
+  exposure: Exposure,
+) -> Reading {
+  require map.size == hardware.pixels
+
+  // A frame that's offered is the latest, and at least the second since the exposure was set.
+  claim before Accumulator.offer(_, offered, _, _) {
+    last Instrument.read_frame(latest) returned _ and latest == offered
+  }
+
+  claim before Accumulator.offer(_, _, _, _) {
+    last Instrument.set_exposure(exposure) returned _
+      and after Instrument.set_exposure(_) returned _ { Instrument.read_frame.calls.size >= 2 }
+  }
+
+  // It's tested for saturation by the caller's map and the sensor's own limit.
+  claim before Accumulator.offer(_, _, used_map, limit) {
+    used_map == map and limit == hardware.saturation
+  }
+
+  claim before Accumulator.mean(averaged) { averaged.frames == settings.frames }
+  claim if succeeds { last Accumulator.mean returned mean and mean == result.mean }
+  claim Instrument.read_frame.calls.size <= 1 + settings.frames + settings.spare_frames
+
+  started = Instrument.now()
+  var frame = List.filled(hardware.pixels, u16(0))
+  var total = Accumulator.new(hardware.pixels), skipped = 0
+  begin(exposure, edit frame)
+  while total.frames < settings.frames {
+    invariant Instrument.read_frame.calls.size == 1 + total.frames + skipped
+    invariant skipped <= settings.spare_frames
+
+    Instrument.read_frame(edit frame)
+    if not total.offer(frame, map, hardware.saturation) {
+      if skipped == settings.spare_frames { fail Refusal.saturated }
+      skipped += 1
+    }
+  }
+
+  temperature = Instrument.temperature()
+  ended = Instrument.now()
+  Reading { mean: total.mean(), exposure, temperature, started, ended }
+}
