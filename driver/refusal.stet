@@ -1,10 +1,13 @@
 // Why the driver gave no result, although the instrument answered.
-pub type Refusal = | saturated
+pub type Refusal = saturated | too_dim | too_bright | unsteady_light
 
 Refusal is Shown {
   fn text(self) -> LogLine {
     match self {
       :saturated => "too many frames were saturated: turn the sample, or take a white reference"
+      :too_dim => "there's too little light: check the white tile and the lamp"
+      :too_bright => "there's too much light, even at the shortest exposure"
+      :unsteady_light => "the light kept changing: hold the white tile still"
     }
   }
 }

@@ -1,0 +1,53 @@
+// Searches for an exposure at which the white tile nearly fills the range.
+
+import ../instrument { Exposure, Hardware }
+import ./capture
+import ./pixels { Pixel }
+import ./refusal { Refusal }
+
+// The room above the band is for noise, and for dark current to grow before the next search.
+const lowest_percent = 80
+const target_percent = 86
+const highest_percent = 92
+
+// Enough to cross any range of exposures. Steady light needs about four.
+const max_probes = 32
+
+fn nearly_fills(peak: u16, saturation: u16) -> Bool {
+  lowest_percent * Int(saturation) <= 100 * Int(peak) <= highest_percent * Int(saturation)
+}
+
+// This depends on the latest probe alone. A search that narrowed a bracket would never recover
+// from one glint.
+fn next_exposure(hardware: Hardware, exposure: Exposure, peak: u16) -> Exposure {
+  wanted = if peak >= hardware.saturation {
+    exposure / 8  // A saturated frame doesn't say how far over it is.
+  } else {
+    level = 100 * max(Int(peak), 1)
+    (exposure * (target_percent * Int(hardware.saturation)) + level / 2 * 1us) / level
+  }
+
+  wanted.clamp(hardware.shortest_exposure, hardware.longest_exposure)
+}
+
+// Probes with single frames, starting from a guess. The lamp has to be lit.
+pub fn find_exposure(hardware: Hardware, map: [Pixel], guess: Exposure) -> Exposure {
+  require map.size == hardware.pixels
+
+  var frame = List.filled(hardware.pixels, u16(0)), exposure = guess
+  for _ in 0..max_probes {
+    capture.single(exposure, edit frame)
+    peak = pixels.peak(frame, map)
+    if nearly_fills(peak, hardware.saturation) { return exposure }
+
+    next = next_exposure(hardware, exposure, peak)
+    if next == exposure {
+      is_low = 100 * Int(peak) < target_percent * Int(hardware.saturation)
+      fail if is_low { Refusal.too_dim } else { Refusal.too_bright }
+    }
+
+    exposure = next
+  }
+
+  fail Refusal.unsteady_light
+}
