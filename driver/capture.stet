@@ -17,7 +17,7 @@ pub data Reading {
 
 // Sets the exposure and drops the leftover frame. That's done even if the exposure is the same as
 // before, since the lamp, the shutter or the sample may have changed, or a command may have failed.
-fn begin(exposure: Exposure, edit scratch: [u16]) {
+pub fn begin(exposure: Exposure, edit scratch: [u16]) {
   Instrument.set_exposure(exposure)
   Instrument.read_frame(edit scratch)
 }

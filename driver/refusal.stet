@@ -1,5 +1,5 @@
 // Why the driver gave no result, although the instrument answered.
-pub type Refusal = saturated | too_dim | too_bright | unsteady_light
+pub type Refusal = saturated | too_dim | too_bright | unsteady_light | not_dark
 
 Refusal is Shown {
   fn text(self) -> LogLine {
@@ -8,6 +8,7 @@ Refusal is Shown {
       :too_dim => "there's too little light: check the white tile and the lamp"
       :too_bright => "there's too much light, even at the shortest exposure"
       :unsteady_light => "the light kept changing: hold the white tile still"
+      :not_dark => "the sensor isn't dark: check the shutter, and let the instrument cool"
     }
   }
 }
