@@ -1,5 +1,11 @@
 // Why the driver gave no result, although the instrument answered.
-pub type Refusal = saturated | too_dim | too_bright | unsteady_light | not_dark
+pub type Refusal =
+  | saturated
+  | too_dim
+  | too_bright
+  | unsteady_light
+  | not_dark
+  | unsteady_temperature
 
 Refusal is Shown {
   fn text(self) -> LogLine {
@@ -9,6 +15,7 @@ Refusal is Shown {
       :too_bright => "there's too much light, even at the shortest exposure"
       :unsteady_light => "the light kept changing: hold the white tile still"
       :not_dark => "the sensor isn't dark: check the shutter, and let the instrument cool"
+      :unsteady_temperature => "the temperature is changing too fast: let the instrument settle"
     }
   }
 }

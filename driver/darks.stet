@@ -1,0 +1,56 @@
+// Tracks dark current, by a small table of readings that were taken with the lamp off.
+
+import ../instrument { Hardware }
+import ./capture { Reading }
+import ./lighting
+import ./pixels { Pixel }
+import ./refusal { Refusal }
+import ./settings { Drift, Settings, TableSize }
+
+pub type DarkTable { pub readonly readings: List<Reading> = [] }  // The oldest is first.
+
+pub fn DarkTable.new() -> DarkTable { DarkTable {} }
+
+pub fn suits(dark: Reading, lit: Reading, max_drift: Drift) -> Bool {
+  dark.exposure == lit.exposure and drift(dark, lit) <= max_drift
+}
+
+fn drift(dark: Reading, lit: Reading) -> Int { (Int(dark.temperature) - lit.temperature).abs() }
+
+// Finds the suitable reading that's nearest in temperature, and the newest of those that tie.
+pub fn DarkTable.find(self, lit: Reading, max_drift: Drift) -> Size? {
+  var best: Size? = none
+  for at, dark in @readings {
+    if not suits(dark, lit, max_drift) { continue }
+    if best is some(other) and drift(@readings[other], lit) < drift(dark, lit) { continue }
+    best = at
+  }
+
+  best
+}
+
+// Adds a reading, in place of the oldest if the table is full, and returns its position.
+pub fn DarkTable.store(edit self, take dark: Reading, capacity: TableSize) -> Size {
+  claim if old @readings.size <= capacity { @readings.size <= capacity }
+
+  if @readings.size >= capacity { _ = @readings.remove(0) }
+  @readings.push(dark)
+  @readings.size - 1
+}
+
+// Takes a new dark reading to go with a lit one.
+pub fn take_for(lit: Reading, hardware: Hardware, settings: Settings, map: [Pixel]) -> Reading {
+  require map.size == hardware.pixels
+
+  lighting.darken()
+  dark = capture.average(hardware, settings, map, lit.exposure)
+  if not suits(dark, lit, settings.max_dark_drift) { fail Refusal.unsteady_temperature }
+  dark
+}
+
+// Returns the part of each pixel's mean that came from light. Noise can make that negative.
+pub fn subtract(lit: Reading, dark: Reading) -> List<i32> {
+  require lit.mean.size == dark.mean.size
+
+  List.filled_by(lit.mean.size, i => lit.mean[i] - dark.mean[i])
+}
