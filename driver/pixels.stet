@@ -59,3 +59,13 @@ pub fn mark_dead(edit map: [Pixel], light: [i32], usable: Int) {
     if 2 * brighter > compared { map[i] = :dead }
   }
 }
+
+pub fn any_recovered(earlier: [Pixel], later: [Pixel]) -> Bool {
+  require earlier.size == later.size
+
+  for i, pixel in later {
+    if pixel is :working and earlier[i] is not :working { return true }
+  }
+
+  false
+}

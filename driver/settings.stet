@@ -9,4 +9,6 @@ pub data Settings {
   spare_frames: Size = 8,         // How many saturated frames an average may skip.
   dark_readings: TableSize = 16,  // How many the table keeps.
   max_dark_drift: Drift = 250,    // How far in temperature a dark reading may be from its use.
+  max_white_age: Duration = 10m,
+  max_white_drift: Drift = 2000,  // How far in temperature a white reference may be from its use.
 }

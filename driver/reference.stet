@@ -1,0 +1,80 @@
+// Takes a white reference, and decides when it has gone stale.
+
+import ../instrument { Exposure, Hardware, Temperature }
+import ./accumulator { steps_per_count }
+import ./capture { Reading }
+import ./darks
+import ./lighting
+import ./pixels { Pixel }
+import ./refusal { Refusal }
+import ./search
+import ./settings { Settings }
+import ./survey
+
+pub type White {
+  pub readonly light: List<i32>,  // Each pixel's mean less its dark level, in 256ths of a count.
+  pub readonly map: List<Pixel>,
+  pub readonly exposure: Exposure,
+  pub readonly temperature: Temperature,
+  pub readonly taken_at: Duration,  // Just before its first frame, by the instrument's clock.
+} where light.size == map.size
+
+pub type WhiteNeed = missing | too_old | temperature_changed
+
+pub fn White.staleness(
+  self,
+  settings: Settings,
+  now: Duration,
+  temperature: Temperature,
+) -> WhiteNeed? {
+  // If the clock has gone backward, the age is unknown.
+  if now < @taken_at or now.micros() - @taken_at.micros() > settings.max_white_age.micros() {
+    :too_old
+  } else if (Int(temperature) - @temperature).abs() > settings.max_white_drift {
+    :temperature_changed
+  } else {
+    none
+  }
+}
+
+// With less of the white tile's light than this, a pixel's reflectance would be mostly noise.
+pub fn usable_light(hardware: Hardware) -> Int { full_range(hardware) / 64 }
+
+fn full_range(hardware: Hardware) -> Int { Int(hardware.saturation) * steps_per_count }
+
+// Maps the pixels, finds an exposure and reads the white tile, all in one lighting of the lamp.
+// Also returns the dark reading that it took.
+pub fn take_white(hardware: Hardware, settings: Settings, guess: Exposure) -> (White, Reading) {
+  var map = survey.map_hot_pixels(hardware)
+  lit = lighting.lit(hardware.warmup, () => {
+    capture.average(hardware, settings, map, search.find_exposure(hardware, map, guess))
+  })
+
+  // The search saw at least 80% of the range, so the tile has slipped since then.
+  if not reaches(lit.mean, map, full_range(hardware) * 3 / 4) { fail Refusal.unsteady_light }
+
+  dark = darks.take_for(lit, hardware, settings, map)
+  light = darks.subtract(lit, dark)
+
+  // On a hot day, dark current alone can fill the range, even if the lamp has blown.
+  if not reaches(light, map, full_range(hardware) / 4) { fail Refusal.too_dim }
+
+  pixels.mark_dead(edit map, light, usable_light(hardware))
+  white = White {
+    light,
+    map,
+    exposure: lit.exposure,
+    temperature: lit.temperature,
+    taken_at: lit.started,
+  }
+
+  (white, dark)
+}
+
+fn reaches(levels: [i32], map: [Pixel], wanted: Int) -> Bool {
+  for i, level in levels {
+    if map[i] is :working and level >= wanted { return true }
+  }
+
+  false
+}
