@@ -38,6 +38,20 @@ pub fn DarkTable.store(edit self, take dark: Reading, capacity: TableSize) -> Si
   @readings.size - 1
 }
 
+// Takes the dark level out of a lit reading. If nothing in the table suits it, a new dark reading
+// is taken and kept.
+pub fn DarkTable.correct(
+  edit self,
+  lit: Reading,
+  hardware: Hardware,
+  settings: Settings,
+  map: [Pixel],
+) -> List<i32> {
+  at = @find(lit, settings.max_dark_drift)
+    else @store(take_for(lit, hardware, settings, map), settings.dark_readings)
+  subtract(lit, @readings[at])
+}
+
 // Takes a new dark reading to go with a lit one.
 pub fn take_for(lit: Reading, hardware: Hardware, settings: Settings, map: [Pixel]) -> Reading {
   require map.size == hardware.pixels

@@ -6,7 +6,7 @@ import ./capture { Reading }
 import ./darks
 import ./lighting
 import ./pixels { Pixel }
-import ./refusal { Refusal }
+import ./refusal { Refusal, WhiteNeed }
 import ./search
 import ./settings { Settings }
 import ./survey
@@ -18,8 +18,6 @@ pub type White {
   pub readonly temperature: Temperature,
   pub readonly taken_at: Duration,  // Just before its first frame, by the instrument's clock.
 } where light.size == map.size
-
-pub type WhiteNeed = missing | too_old | temperature_changed
 
 pub fn White.staleness(
   self,

@@ -1,5 +1,9 @@
+// Why a fresh white reference is needed.
+pub type WhiteNeed = missing | too_old | temperature_changed
+
 // Why the driver gave no result, although the instrument answered.
 pub type Refusal =
+  | needs_white(WhiteNeed)
   | saturated
   | too_dim
   | too_bright
@@ -10,6 +14,9 @@ pub type Refusal =
 Refusal is Shown {
   fn text(self) -> LogLine {
     match self {
+      :needs_white(:missing) => "there's no white reference yet"
+      :needs_white(:too_old) => "the white reference is too old"
+      :needs_white(:temperature_changed) => "the white reference was taken at another temperature"
       :saturated => "too many frames were saturated: turn the sample, or take a white reference"
       :too_dim => "there's too little light: check the white tile and the lamp"
       :too_bright => "there's too much light, even at the shortest exposure"

@@ -1,0 +1,12 @@
+test ratio {
+  1, 3          => 3333
+  2, 3          => 6667
+  -2, 3         => -6667
+  11, 10        => 11_000
+  16_776_960, 1 => 167_769_600_000
+}
+
+test "a faulty or faintly lit pixel has no reflectance" {
+  map = [Pixel.working, :working, :working, :hot, :dead]
+  expect reflectance([5; 5], [10, 9, 0, 10, 10], map, 10) == [some(5000), none, none, none, none]
+}

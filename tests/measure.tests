@@ -1,0 +1,114 @@
+import spectrometer { Refusal, Settings }
+import spectrometer/instrument { Hardware }
+import spectrometer/simulator
+import ./rig { Rig, gaps }
+
+test "a root's curve is within half a percent of the truth, despite bad pixels and glints" {
+  var kit = Rig.new()
+  kit.bench.sensor_temperature = each(18_000, 50_000)
+  kit.bench.defects = Map.of_pairs([(7, :stuck(65_000)), (90, :weak(0.1)), (140, :leaky(50.0))])
+  kit.take_white()
+  kit.bench.glint_every = each(0, 4)
+  curve = kit.measure_root()
+  expect curve.reflectance.size == 256 and gaps(curve) == [7, 90, 140]
+  expect kit.worst_error(curve) < 50.0
+}
+
+test "other widths and bit depths work too" {
+  pixels = each(1, 2, 37)
+  var kit =
+    Rig.new(hardware: Hardware { ..simulator.hardware, pixels, saturation: each(4095, 65_535) })
+  kit.take_white()
+  curve = kit.measure_root()
+  expect curve.reflectance.size == pixels and gaps(curve).is_empty()
+  expect kit.worst_error(curve) < 50.0
+}
+
+test "a root costs one warmup and 17 frames of lamp time, even if it needs a dark reading" {
+  var kit = Rig.new()
+  kit.take_white()
+  kit.bench.sensor_temperature += each(0, 1000)
+  before = kit.bench.lamp_time
+  curve = kit.measure_root()
+  expect kit.bench.lamp_time - before == 1500ms + 17 * curve.exposure
+}
+
+// Dark readings are the only part of a measurement that's done with the lamp off.
+fn needs_a_dark(edit kit: Rig, temperature: i32) -> Bool {
+  kit.bench.sensor_temperature = temperature
+  before = kit.bench.clock - kit.bench.lamp_time
+  curve = kit.measure_root()
+  expect kit.worst_error(curve) < 50.0
+  kit.bench.clock - kit.bench.lamp_time > before
+}
+
+test "dark current is tracked as the day warms, and old readings are reused as it cools" {
+  var kit = Rig.new(Settings { max_white_drift: 30_000 })
+  kit.take_white()
+  expect not needs_a_dark(edit kit, 25_250)
+  expect needs_a_dark(edit kit, 40_000)
+  expect needs_a_dark(edit kit, 52_000)
+  expect not needs_a_dark(edit kit, 40_100)
+  kit.take_white()
+  expect not needs_a_dark(edit kit, 24_900)
+}
+
+test "a missing or stale reference is refused without lighting the lamp" {
+  var kit = Rig.new()
+  expect kit.measure_root() fails Refusal.needs_white(:missing)
+  expect kit.bench.lamp_time == 0s
+
+  kit.take_white()
+  before = kit.bench.lamp_time
+  kit.bench.sensor_temperature = each(22_999, 27_001)
+  expect kit.measure_root() fails Refusal.needs_white(:temperature_changed)
+  kit.bench.sensor_temperature = 25_000
+  kit.bench.pass_time(10m)
+  expect kit.measure_root() fails Refusal.needs_white(:too_old)
+  expect kit.bench.lamp_time == before
+
+  kit.take_white()
+  expect kit.measure_root() succeeds
+}
+
+test "a reference that expires during the frames is refused" {
+  var kit = Rig.new()
+  kit.take_white()
+  white = kit.driver.white else panic("there's a white reference")
+  last_start = white.taken_at + 10m - 1500ms - 17 * white.exposure
+  late = each(0us, 1us)
+  kit.bench.pass_time(last_start + late - kit.bench.clock)
+  if late == 0us {
+    expect kit.measure_root() succeeds
+  } else {
+    expect kit.measure_root() fails Refusal.needs_white(:too_old)
+  }
+}
+
+test "so is one whose temperature is left behind during the frames" {
+  var kit = Rig.new()
+  kit.take_white()
+  kit.bench.sensor_temperature += 1990
+  kit.bench.warming_per_frame = 1
+  expect kit.measure_root() fails Refusal.needs_white(:temperature_changed)
+}
+
+test "a pixel that sticks high stops measurements until a new reference maps it" {
+  var kit = Rig.new()
+  kit.take_white()
+  kit.bench.defects[30] = :stuck(65_000)
+  expect kit.measure_root() fails Refusal.saturated
+  kit.take_white()
+  expect gaps(kit.measure_root()) == [30]
+}
+
+test "a pixel that recovers isn't corrected by a dark reading from when it was stuck" {
+  var kit = Rig.new()
+  kit.bench.defects[30] = :stuck(each(0, 65_000))
+  kit.take_white()
+  kit.bench.defects.clear()
+  kit.bench.sensor_temperature = 26_000
+  kit.take_white()
+  expect needs_a_dark(edit kit, 25_000)
+  expect gaps(kit.measure_root()).is_empty()
+}

@@ -1,0 +1,37 @@
+import spectrometer { Curve, Driver, Settings }
+import spectrometer/instrument { Hardware, Instrument }
+import spectrometer/simulator { Simulator }
+
+// A driver and its simulated instrument.
+pub data Rig { driver: Driver, bench: Simulator }
+
+pub fn Rig.new(settings: Settings = Settings {}, hardware: Hardware = simulator.hardware) -> Rig {
+  Rig { driver: Driver.new(hardware, settings), bench: Simulator.new(hardware) }
+}
+
+fn yellow_root(wavelength: F64) -> F64 { simulator.root_reflectance(wavelength, 0.8, 0.6) }
+
+pub fn Rig.take_white(edit self) {
+  @bench.place_white_tile()
+  with Instrument = edit @bench { @driver.take_white() }
+}
+
+pub fn Rig.measure_root(edit self) -> Curve {
+  @bench.place(yellow_root)
+  with Instrument = edit @bench { @driver.measure() }
+}
+
+// How far a curve is from the root's true reflectance at its worst point, in ten-thousandths.
+pub fn Rig.worst_error(self, curve: Curve) -> F64 {
+  var worst = 0.0
+  for pixel, point in curve.reflectance {
+    value = point else continue
+    worst = max(worst, (F64(value) - 10_000.0 * yellow_root(@bench.wavelength(pixel))).abs())
+  }
+
+  worst
+}
+
+pub fn gaps(curve: Curve) -> List<Int> {
+  List.filled_by(curve.reflectance.size, i => Int(i)).filter(i => curve.reflectance[i] is none)
+}
