@@ -38,6 +38,22 @@ pub fn Driver.new(hardware: Hardware, settings: Settings = Settings {}) -> Drive
 
 // Takes a white reference from the tile on the window. If that fails, the old one is kept.
 pub fn Driver.take_white(edit self) fails Fault | Refusal uses Instrument {
+  claim if fails { identical(self, old self) }
+  claim if succeeds {
+    last reference.take_white returned taken and @white == taken.0
+  }
+
+  // The lamp warms up before it's used, and is put out afterward.
+  claim lighting.is_put_out()
+  claim fails Fault or lighting.is_off()
+  claim before Instrument.read_frame(_) { lighting.is_steady(old @hardware.warmup) }
+
+  // Every average is made by `capture.average`, whose claims keep bad frames out.
+  claim before capture.average(hardware, _, _, _) { hardware == old @hardware }
+  claim never uses accumulator.Accumulator.offer except [capture.average]
+
+  claim before darks.subtract(lit, dark) { darks.is_match(lit, dark, old @settings) }
+
   guess = @white?.exposure else @hardware.shortest_exposure
   (white, dark) = reference.take_white(@hardware, @settings, guess)
 
@@ -62,8 +78,52 @@ pub fn Driver.white_need(self) -> WhiteNeed? fails Fault uses Instrument {
     else white.staleness(@settings, soonest_end, temperature)
 }
 
+// By the latest readings of the clock and the thermometer.
+spec fn Driver.white_is_fresh(self) -> Bool {
+  @white is some(white)
+    and last Instrument.now returned now
+    and 0 <= now.micros() - white.taken_at.micros() <= @settings.max_white_age.micros()
+    and last Instrument.temperature returned temperature
+    and -@settings.max_white_drift <= temperature - white.temperature <= @settings.max_white_drift
+}
+
 // Measures the root on the window, at the white reference's exposure.
 pub fn Driver.measure(edit self) -> Curve fails Fault | Refusal uses Instrument {
+  claim @white == old @white
+
+  // A curve is only made if the reference was fresh once the root's frames were in.
+  claim if succeeds { DarkTable.correct returned _ }
+  claim before DarkTable.correct(_, lit, _, _, _) {
+    last capture.average returned latest and latest == lit and (old self).white_is_fresh()
+  }
+
+  // The lamp is lit at most once, and only while the reference is fresh.
+  claim before Instrument.set_lamp(lamp) { lamp is :off or (old self).white_is_fresh() }
+  claim Instrument.set_lamp(:on).calls.size <= 1
+  claim lighting.is_put_out()
+  claim fails Fault or Instrument.set_lamp never called or lighting.is_off()
+  claim before Instrument.read_frame(_) { lighting.is_steady(old @hardware.warmup) }
+
+  // Frames are taken at the reference's exposure, and judged by its map.
+  claim before capture.average(hardware, _, map, exposure) {
+    old @white is some(white)
+      and hardware == old @hardware
+      and map == white.map
+      and exposure == white.exposure
+  }
+
+  claim never uses accumulator.Accumulator.offer except [capture.average]
+
+  claim before darks.subtract(lit, dark) { darks.is_match(lit, dark, old @settings) }
+  claim if succeeds { darks.subtract returned _ }
+
+  // A faulty pixel gets no number.
+  claim if succeeds {
+    @white is some(white)
+      and result.reflectance.size == white.map.size
+      and every i in 0..white.map.size { white.map[i] is :working or result.reflectance[i] is none }
+  }
+
   white = @white else fail Refusal.needs_white(:missing)
   if @white_need() is some(need) { fail Refusal.needs_white(need) }
 

@@ -51,6 +51,19 @@ pub fn average(
     used_map == map and limit == hardware.saturation
   }
 
+  // The clock is read before the first frame, and again with the thermometer after the last.
+  claim before Instrument.read_frame(_) { Instrument.now returned _ }
+  claim if succeeds { Instrument.now.calls[0].result == result.started }
+  claim if succeeds {
+    last Instrument.temperature returned latest and latest == result.temperature
+  }
+
+  claim if succeeds {
+    after Instrument.read_frame(_) returned _ {
+      Instrument.temperature returned _ and Instrument.now returned _
+    }
+  }
+
   claim before Accumulator.mean(averaged) { averaged.frames == settings.frames }
   claim if succeeds { last Accumulator.mean returned mean and mean == result.mean }
   claim Instrument.read_frame.calls.size <= 1 + settings.frames + settings.spare_frames

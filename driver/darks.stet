@@ -11,7 +11,13 @@ pub type DarkTable { pub readonly readings: List<Reading> = [] }  // The oldest 
 
 pub fn DarkTable.new() -> DarkTable { DarkTable {} }
 
-pub fn suits(dark: Reading, lit: Reading, max_drift: Drift) -> Bool {
+// The rule for claims, which is kept apart from the code that applies it.
+pub spec fn is_match(lit: Reading, dark: Reading, settings: Settings) -> Bool {
+  lit.exposure == dark.exposure
+    and -settings.max_dark_drift <= lit.temperature - dark.temperature <= settings.max_dark_drift
+}
+
+fn suits(dark: Reading, lit: Reading, max_drift: Drift) -> Bool {
   dark.exposure == lit.exposure and drift(dark, lit) <= max_drift
 }
 
@@ -19,6 +25,11 @@ fn drift(dark: Reading, lit: Reading) -> Int { (Int(dark.temperature) - lit.temp
 
 // Finds the suitable reading that's nearest in temperature, and the newest of those that tie.
 pub fn DarkTable.find(self, lit: Reading, max_drift: Drift) -> Size? {
+  claim if result is some(at) { at < @readings.size and suits(@readings[at], lit, max_drift) }
+  claim if result is none {
+    every dark in @readings { not suits(dark, lit, max_drift) }
+  }
+
   var best: Size? = none
   for at, dark in @readings {
     if not suits(dark, lit, max_drift) { continue }

@@ -43,6 +43,25 @@ fn full_range(hardware: Hardware) -> Int { Int(hardware.saturation) * steps_per_
 // Maps the pixels, finds an exposure and reads the white tile, all in one lighting of the lamp.
 // Also returns the dark reading that it took.
 pub fn take_white(hardware: Hardware, settings: Settings, guess: Exposure) -> (White, Reading) {
+  // The reference carries the time, the temperature and the exposure of its lit frames.
+  claim if succeeds {
+    any darks.subtract(lit, _) returned light {
+      light == result.0.light
+        and lit.started == result.0.taken_at
+        and lit.temperature == result.0.temperature
+        and lit.exposure == result.0.exposure
+    }
+  }
+
+  // Each pixel that ends up mapped as working was tested for saturation.
+  claim if succeeds {
+    every capture.average(_, _, used, _) returned _ {
+      used.size == result.0.map.size and every i in 0..used.size {
+        if result.0.map[i] is :working { used[i] is :working }
+      }
+    }
+  }
+
   var map = survey.map_hot_pixels(hardware)
   lit = lighting.lit(hardware.warmup, () => {
     capture.average(hardware, settings, map, search.find_exposure(hardware, map, guess))
