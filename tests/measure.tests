@@ -112,3 +112,14 @@ test "a pixel that recovers isn't corrected by a dark reading from when it was s
   expect needs_a_dark(edit kit, 25_000)
   expect gaps(kit.measure_root()).is_empty()
 }
+
+test "the lamp isn't lit for a reference that would expire during the warmup" {
+  var kit = Rig.new()
+  kit.take_white()
+  before = kit.bench.lamp_time
+  kit.bench.pass_time(10m - 1s)
+  expect kit.measure_root() fails Refusal.needs_white(:too_old)
+  expect kit.bench.lamp_time == before
+}
+
+expect "{Refusal.needs_white(:too_old)}" == "the white reference is too old"
