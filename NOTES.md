@@ -12,7 +12,28 @@
 2. The leftover frame after an exposure change never enters an average.
 3. No root is measured against a white reference that is too old, or was taken at too different a
    temperature.
-4. The lamp is never left on, and isn't lit for a root that is already sure to be refused.
+4. The lamp is never left on, unless it won't obey, which is reported. It isn't lit for a root whose
+   white reference is already stale.
 5. No light is measured before the lamp has warmed up.
 6. The dark reading that is subtracted has the same exposure, and nearly the same temperature.
 7. A pixel that is mapped as faulty never puts a number in a curve.
+
+## Other rules
+- A reference's age runs from before the tile's first frame to after the root's last. Exactly the
+  limit is allowed, for age and for temperature. A clock that reads earlier than it makes it too old.
+- A reference that's refused for its temperature is good again if the temperature comes back.
+- A failed `take_white` keeps the old reference.
+- Roots are read at the tile's exposure, so one that's much brighter than the tile is refused.
+- Pixels are mapped afresh at each white reference, and only then. Until the next, one that sticks at
+  saturation stops measurements, and one that fails in another way gives a wrong point.
+- A hot pixel reads over twice the median in the dark, plus 1/64 of the range. Finding them takes
+  about four of the longest exposures, with the lamp off.
+- A dead pixel sees under half the light of most of its neighbors, four on each side.
+- A pixel that gets under 1/64 of the range from the tile has no number. Gaps aren't filled in, and
+  reflectance isn't clamped.
+- A white reference is refused if the search doesn't settle in 32 probes, if its average peaks under
+  3/4 of the range, if the lamp's part of it peaks under 1/4, or if the median in the dark is over
+  1/3 at the shortest exposure.
+- The dark reading nearest in temperature is used, with no interpolation. If none suits, one is taken
+  after the lamp goes out, and the measurement is refused if the temperature has moved too far by then.
+- A full table drops its oldest reading. The table is emptied when a faulty pixel recovers.
