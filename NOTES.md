@@ -22,6 +22,8 @@
 - A reference's age runs from before the tile's first frame to after the root's last. Exactly the
   limit is allowed, for age and for temperature. A clock that reads earlier than it makes it too old.
 - A reference that's refused for its temperature is good again if the temperature comes back.
+- A command to put the lamp out or close the shutter gets a second try. Its `Fault` is reported even
+  if that try works, and in place of any `Refusal`.
 - A failed `take_white` keeps the old reference.
 - Roots are read at the tile's exposure, so one that's much brighter than the tile is refused.
 - Pixels are mapped afresh at each white reference, and only then. Until the next, one that sticks at

@@ -11,32 +11,54 @@ pub spec fn is_steady(warmup: Duration) -> Bool {
       and after Instrument.set_lamp(_) returned _ { Instrument.pause(warmup) returned _ })
 }
 
-// Each command to light the lamp, even one that failed, is followed by one to put it out.
+// Each command to light the lamp or open the shutter, even one that failed, is undone.
 pub spec fn is_put_out() -> Bool {
-  (after Instrument.set_lamp(lamp) returned _ { lamp is :off or Instrument.set_lamp(:off) called })
-    and after Instrument.set_lamp(lamp) failed _ {
-      lamp is :off or Instrument.set_lamp(:off) called
-    }
+  (after Instrument.set_lamp(lamp) returned _ { lamp is :off or insisted_on_lamp() })
+    and (after Instrument.set_lamp(lamp) failed _ { lamp is :off or insisted_on_lamp() })
+    and (after Instrument.set_shutter(to) returned _ { to is :closed or insisted_on_shutter() })
+    and (after Instrument.set_shutter(to) failed _ { to is :closed or insisted_on_shutter() })
+}
+
+// It obeyed, or else it was told twice.
+spec fn insisted_on_lamp() -> Bool {
+  Instrument.set_lamp(:off) returned _ or Instrument.set_lamp(:off).calls.size >= 2
+}
+
+spec fn insisted_on_shutter() -> Bool {
+  Instrument.set_shutter(:closed) returned _ or Instrument.set_shutter(:closed).calls.size >= 2
 }
 
 // Does the work in steady light, and then puts the light out, whether or not anything failed.
 pub fn lit<T: Owned, E>(warmup: Duration, work: fn() -> T fails E) -> T fails E | Fault {
-  {
+  outcome = {
     Instrument.set_lamp(:on)
     Instrument.pause(warmup)
     Instrument.set_shutter(:open)
-    outcome = work()
-    darken()
-    outcome
+    work()
   } catch failure {
-    // A command that failed may still have lit the lamp. If `darken` failed, this is a second try.
-    darken()
+    darken()  // A command that failed may still have lit the lamp.
     fail failure
   }
+
+  darken()
+  outcome
 }
 
-// The lamp goes first, so that a jammed shutter can't keep it burning.
+// The lamp goes first, so that a jammed shutter can't keep it burning. If both fail, it's the
+// lamp's fault that is reported.
 pub fn darken() {
-  Instrument.set_lamp(:off)
-  Instrument.set_shutter(:closed)
+  insist(() => Instrument.set_lamp(:off)) catch fault {
+    insist(() => Instrument.set_shutter(:closed)) catch _ {}
+    fail fault
+  }
+
+  insist(() => Instrument.set_shutter(:closed))
+}
+
+// Gives a command a second try. Its fault is reported even if that try works.
+fn insist(command: fn() fails Fault) {
+  command() catch fault {
+    command()
+    fail fault
+  }
 }

@@ -23,3 +23,16 @@ test "the light goes out whichever call fails" {
   expect lit(2s, () => Instrument.temperature()) fails Fault { code: call }
   expect Instrument.lamp == :off and Instrument.shutter == :closed
 }
+
+test "the shutter closes even if the lamp won't obey, and the lamp's fault is the one reported" {
+  Instrument.failing_calls = if each(false, true) { [3, 4] } else { [3, 4, 5] }
+  expect lit(2s, () => Instrument.now()) fails Fault { code: 4 }
+  expect Instrument.lamp == :on and Instrument.shutter == :closed
+}
+
+test "the light goes out when the work faults, and so does one command after it" {
+  second = each(4, 5)
+  Instrument.failing_calls = [3, second]
+  expect lit(2s, () => Instrument.temperature()) fails Fault { code: second }
+  expect Instrument.lamp == :off and Instrument.shutter == :closed
+}

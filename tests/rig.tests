@@ -21,6 +21,8 @@ pub fn Rig.measure_root(edit self) -> Curve {
   with Instrument = edit @bench { @driver.measure() }
 }
 
+pub fn Rig.is_dark(self) -> Bool { @bench.lamp == :off and @bench.shutter == :closed }
+
 // How far a curve is from the root's true reflectance at its worst point, in ten-thousandths.
 pub fn Rig.worst_error(self, curve: Curve) -> F64 {
   var worst = 0.0

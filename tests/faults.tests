@@ -1,0 +1,47 @@
+import spectrometer { Refusal, Settings }
+import spectrometer/instrument { Fault, Hardware, Instrument }
+import spectrometer/simulator
+import ./rig { Rig }
+
+// The ways that a call can be refused while the lamp is lit.
+type Mishap = glossy_root | glinting_tile | dim_lamp | glaring_lamp
+
+fn run_into(edit kit: Rig, mishap: Mishap) {
+  match mishap {
+    :glossy_root => {
+      kit.bench.place(_ => 1.3)
+      _ = with Instrument = edit kit.bench { kit.driver.measure() }
+      return
+    }
+    :glinting_tile => kit.bench.glint_every = 3
+    :dim_lamp => kit.bench.brightness = 0.01
+    :glaring_lamp => kit.bench.brightness = 2000.0
+  }
+
+  kit.take_white()
+}
+
+test "a lamp that misses its command after a refusal is told again" {
+  var kit = Rig.new()
+  kit.take_white()
+  call = kit.bench.calls + 15
+  kit.bench.failing_calls = [call]
+  expect run_into(edit kit, :glossy_root) fails Fault { code: call }
+  expect kit.is_dark()
+}
+
+test "whichever call fails around a refusal, the fault is reported and the light goes out" {
+  mishap = each(Mishap.all)
+  var start = Rig.new(Settings { spare_frames: 2 }, Hardware { ..simulator.hardware, pixels: 8 })
+  start.take_white()
+  var healthy = copy start
+  expect run_into(edit healthy, mishap) fails Refusal
+  expect healthy.is_dark() and healthy.bench.lamp_time > start.bench.lamp_time
+
+  for call in start.bench.calls + 1..=healthy.bench.calls {
+    var kit = copy start
+    kit.bench.failing_calls = [call]
+    expect run_into(edit kit, mishap) fails Fault { code: call }
+    expect kit.is_dark()
+  }
+}
