@@ -45,7 +45,7 @@ pub fn Driver.take_white(edit self) fails Fault | Refusal uses Instrument {
 
   // The lamp warms up before it's used, and is put out afterward.
   claim lighting.is_put_out()
-  claim fails Fault or lighting.is_off()
+  claim fails Fault or lighting.is_dark()
   claim before Instrument.read_frame(_) { lighting.is_steady(old @hardware.warmup) }
 
   // Every average is made by `capture.average`, whose claims keep bad frames out.
@@ -101,7 +101,7 @@ pub fn Driver.measure(edit self) -> Curve fails Fault | Refusal uses Instrument 
   claim before Instrument.set_lamp(lamp) { lamp is :off or (old self).white_is_fresh() }
   claim Instrument.set_lamp(:on).calls.size <= 1
   claim lighting.is_put_out()
-  claim fails Fault or Instrument.set_lamp never called or lighting.is_off()
+  claim fails Fault or lighting.is_dark()
   claim before Instrument.read_frame(_) { lighting.is_steady(old @hardware.warmup) }
 
   // Frames are taken at the reference's exposure, and judged by its map.
@@ -124,9 +124,12 @@ pub fn Driver.measure(edit self) -> Curve fails Fault | Refusal uses Instrument 
       and every i in 0..white.map.size { white.map[i] is :working or result.reflectance[i] is none }
   }
 
-  white = @white else fail Refusal.needs_white(:missing)
-  if @white_need() is some(need) { fail Refusal.needs_white(need) }
+  if @white_need() is some(need) {
+    lighting.darken()  // An earlier call may have left a lamp that wouldn't obey.
+    fail Refusal.needs_white(need)
+  }
 
+  white = @white else panic("`white_need` reports a missing reference")
   lit = lighting.lit(@hardware.warmup, () => {
     capture.average(@hardware, @settings, white.map, white.exposure)
   })

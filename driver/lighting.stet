@@ -2,7 +2,11 @@
 
 import ../instrument { Fault, Instrument }
 
-pub spec fn is_off() -> Bool { last Instrument.set_lamp(lamp) returned _ and lamp is :off }
+spec fn is_off() -> Bool { last Instrument.set_lamp(lamp) returned _ and lamp is :off }
+
+pub spec fn is_dark() -> Bool {
+  is_off() and last Instrument.set_shutter(shutter) returned _ and shutter is :closed
+}
 
 // The lamp is off, or has had its whole warmup since it was last switched.
 pub spec fn is_steady(warmup: Duration) -> Bool {

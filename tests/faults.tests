@@ -45,3 +45,21 @@ test "whichever call fails around a refusal, the fault is reported and the light
     expect kit.is_dark()
   }
 }
+
+test "a lamp that wouldn't obey goes out at the next measurement, even one that's refused" {
+  var kit = Rig.new()
+  if each(false, true) { kit.take_white() }
+  with Instrument = edit kit.bench {
+    Instrument.set_lamp(:on)
+    Instrument.set_shutter(:open)
+  }
+
+  kit.bench.pass_time(11m)
+  kit.bench.failing_calls = List.filled_by(9, i => kit.bench.calls + 1 + i)
+  expect kit.measure_root() fails Fault
+  expect kit.bench.lamp == :on
+
+  kit.bench.failing_calls = []
+  expect kit.measure_root() fails Refusal.needs_white(_)
+  expect kit.is_dark()
+}
