@@ -31,8 +31,12 @@ pub type Driver {
   pub readonly white: White? = none,
   dark_table: DarkTable = DarkTable.new(),
 }
+  claim @dark_table.readings.size <= @settings.dark_readings
+  claim every pub method { @hardware == old @hardware and @settings == old @settings }
 
 pub fn Driver.new(hardware: Hardware, settings: Settings = Settings {}) -> Driver {
+  claim result.hardware == hardware and result.settings == settings and result.white is none
+
   Driver { hardware, settings }
 }
 
@@ -49,10 +53,14 @@ pub fn Driver.take_white(edit self) fails Fault | Refusal uses Instrument {
   claim before Instrument.read_frame(_) { lighting.is_steady(old @hardware.warmup) }
 
   // Every average is made by `capture.average`, whose claims keep bad frames out.
-  claim before capture.average(hardware, _, _, _) { hardware == old @hardware }
+  claim before capture.average(hardware, settings, _, _) {
+    hardware == old @hardware and settings == old @settings
+  }
+
   claim never uses accumulator.Accumulator.offer except [capture.average]
 
   claim before darks.subtract(lit, dark) { darks.is_match(lit, dark, old @settings) }
+  claim before DarkTable.store(_, _, capacity) { capacity == old @settings.dark_readings }
 
   guess = @white?.exposure else @hardware.shortest_exposure
   (white, dark) = reference.take_white(@hardware, @settings, guess)
@@ -105,9 +113,10 @@ pub fn Driver.measure(edit self) -> Curve fails Fault | Refusal uses Instrument 
   claim before Instrument.read_frame(_) { lighting.is_steady(old @hardware.warmup) }
 
   // Frames are taken at the reference's exposure, and judged by its map.
-  claim before capture.average(hardware, _, map, exposure) {
+  claim before capture.average(hardware, settings, map, exposure) {
     old @white is some(white)
       and hardware == old @hardware
+      and settings == old @settings
       and map == white.map
       and exposure == white.exposure
   }
@@ -115,6 +124,7 @@ pub fn Driver.measure(edit self) -> Curve fails Fault | Refusal uses Instrument 
   claim never uses accumulator.Accumulator.offer except [capture.average]
 
   claim before darks.subtract(lit, dark) { darks.is_match(lit, dark, old @settings) }
+  claim before DarkTable.store(_, _, capacity) { capacity == old @settings.dark_readings }
   claim if succeeds { darks.subtract returned _ }
 
   // A faulty pixel gets no number.

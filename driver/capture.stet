@@ -68,6 +68,11 @@ pub fn average(
   claim if succeeds { last Accumulator.mean returned mean and mean == result.mean }
   claim Instrument.read_frame.calls.size <= 1 + settings.frames + settings.spare_frames
 
+  // It's only refused once every spare has been used.
+  claim if fails Refusal {
+    Accumulator.offer.calls.count(call => call.result == false) > settings.spare_frames
+  }
+
   started = Instrument.now()
   var frame = List.filled(hardware.pixels, u16(0))
   var total = Accumulator.new(hardware.pixels), skipped = 0

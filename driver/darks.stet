@@ -43,6 +43,8 @@ pub fn DarkTable.find(self, lit: Reading, max_drift: Drift) -> Size? {
 // Adds a reading, in place of the oldest if the table is full, and returns its position.
 pub fn DarkTable.store(edit self, take dark: Reading, capacity: TableSize) -> Size {
   claim if old @readings.size <= capacity { @readings.size <= capacity }
+  claim @readings == (old @readings)[if old @readings.size < capacity { 0 } else { 1 }..] + [dark]
+  claim result == @readings.size - 1
 
   if @readings.size >= capacity { _ = @readings.remove(0) }
   @readings.push(dark)

@@ -33,6 +33,35 @@ test "a root costs one warmup and 17 frames of lamp time, even if it needs a dar
   expect kit.bench.lamp_time - before == 1500ms + 17 * curve.exposure
 }
 
+test "the tile, a root and its dark reading each get as many frames as the settings say" {
+  frames = each(1, 5, 40)
+  var kit = Rig.new(Settings { frames })
+  kit.take_white()
+  before = kit.bench.lamp_time
+  kit.take_white()
+  exposure = kit.driver.white?.exposure else panic("there's a white reference")
+
+  // That's the survey's leftover, one probe, and the average with its own leftover.
+  expect kit.bench.lamp_time - before == 1500ms + 20us + (frames + 2) * exposure
+
+  kit.bench.sensor_temperature += 1000
+  (clock, lamp_time) = (kit.bench.clock, kit.bench.lamp_time)
+  _ = kit.measure_root()
+  expect kit.bench.lamp_time - lamp_time == 1500ms + (frames + 1) * exposure
+  expect kit.bench.clock - clock == 1500ms + 2 * (frames + 1) * exposure
+}
+
+test "a saturated root is given just as many spare frames as the settings say" {
+  spare_frames = each(0, 3, 20)
+  var kit = Rig.new(Settings { spare_frames })
+  kit.take_white()
+  exposure = kit.driver.white?.exposure else panic("there's a white reference")
+  before = kit.bench.lamp_time
+  kit.bench.glint_every = 1
+  expect kit.measure_root() fails Refusal.saturated
+  expect kit.bench.lamp_time - before == 1500ms + (spare_frames + 2) * exposure
+}
+
 // Dark readings are the only part of a measurement that's done with the lamp off.
 fn needs_a_dark(edit kit: Rig, temperature: i32) -> Bool {
   kit.bench.sensor_temperature = temperature
@@ -51,6 +80,24 @@ test "dark current is tracked as the day warms, and old readings are reused as i
   expect not needs_a_dark(edit kit, 40_100)
   kit.take_white()
   expect not needs_a_dark(edit kit, 24_900)
+}
+
+test "the table keeps just as many dark readings as the settings say" {
+  dark_readings = each(1, 2, 3)
+  var kit = Rig.new(Settings { dark_readings })
+  kit.take_white()
+  expect needs_a_dark(edit kit, 25_500)
+  expect needs_a_dark(edit kit, 25_000) == (dark_readings < 2)
+  expect needs_a_dark(edit kit, 26_000)
+  expect needs_a_dark(edit kit, 25_000) == (dark_readings < 3)
+}
+
+test "a dark reading is reused just as far away as the settings say" {
+  max_dark_drift = each(0, 100, 600)
+  var kit = Rig.new(Settings { max_dark_drift })
+  kit.take_white()
+  expect not needs_a_dark(edit kit, i32(25_000 + max_dark_drift))
+  expect needs_a_dark(edit kit, i32(25_001 + max_dark_drift))
 }
 
 test "a missing or stale reference is refused without lighting the lamp" {
