@@ -127,6 +127,16 @@ pub fn Driver.measure(edit self) -> Curve fails Fault | Refusal uses Instrument 
   claim before DarkTable.store(_, _, capacity) { capacity == old @settings.dark_readings }
   claim if succeeds { darks.subtract returned _ }
 
+  // The curve is the root's light over the tile's, once the dark reading is taken out.
+  claim before darks.subtract(root, _) { capture.is_average(0, root) }
+  claim if succeeds {
+    @white is some(white) and any darks.subtract(root, dark) returned _ {
+      result.exposure == white.exposure
+        and result.temperature == root.temperature
+        and curve.is_made_of(result, root, dark, white, @hardware)
+    }
+  }
+
   // A faulty pixel gets no number.
   claim if succeeds {
     @white is some(white)

@@ -15,6 +15,11 @@ pub data Reading {
   ended: Duration,
 }
 
+// The reading is what a call of `average` returned, counting those calls from 0.
+pub spec fn is_average(number: Size, reading: Reading) -> Bool {
+  number < average.calls.size and average.calls[number].result == reading
+}
+
 // Sets the exposure and drops the leftover frame. That's done even if the exposure is the same as
 // before, since the lamp, the shutter or the sample may have changed, or a command may have failed.
 pub fn begin(exposure: Exposure, edit scratch: [u16]) {
@@ -62,6 +67,15 @@ pub fn average(
     after Instrument.read_frame(_) returned _ {
       Instrument.temperature returned _ and Instrument.now returned _
     }
+  }
+
+  claim if succeeds {
+    result.exposure == exposure and result.mean.size == hardware.pixels
+  }
+
+  // Each frame after the leftover is offered once, and the result is the mean of those accepted.
+  claim before Accumulator.offer(_, _, _, _) {
+    Instrument.read_frame.calls.size == Accumulator.offer.calls.size + 2
   }
 
   claim before Accumulator.mean(averaged) { averaged.frames == settings.frames }

@@ -1,7 +1,9 @@
 // Turns the light from a root into reflectance.
 
-import ../instrument { Exposure, Temperature }
+import ../instrument { Exposure, Hardware, Temperature }
+import ./capture { Reading }
 import ./pixels { Pixel }
+import ./reference { White }
 
 pub data Curve {
   // For each pixel, where 10,000 is the white tile. It's none if the pixel is faulty, or the lamp
@@ -9,6 +11,32 @@ pub data Curve {
   reflectance: List<Int?>,
   exposure: Exposure,
   temperature: Temperature,
+}
+
+// The rule for claims, which is kept apart from the code that applies it. A working pixel that got
+// 1/64 of the range from the tile has the nearest number to its true ratio, and no other has any.
+pub spec fn is_made_of(
+  curve: Curve,
+  root: Reading,
+  dark: Reading,
+  white: White,
+  hardware: Hardware,
+) -> Bool {
+  curve.reflectance.size == white.map.size
+    and root.mean.size == white.map.size
+    and dark.mean.size == white.map.size
+    and every i in 0..white.map.size {
+      if white.map[i] is :working and 64 * white.light[i] >= 256 * hardware.saturation {
+        curve.reflectance[i] is some(point)
+          and is_nearest(point, root.mean[i] - dark.mean[i], white.light[i])
+      } else {
+        curve.reflectance[i] is none
+      }
+    }
+}
+
+spec fn is_nearest(point: Int, root: Int, white: Int) -> Bool {
+  -white <= 2 * (point * white - 10_000 * root) <= white
 }
 
 pub fn reflectance(root: [i32], white: [i32], map: [Pixel], usable: Int) -> List<Int?> {
@@ -22,7 +50,7 @@ pub fn reflectance(root: [i32], white: [i32], map: [Pixel], usable: Int) -> List
 // In ten-thousandths, rounded to the nearest.
 fn ratio(root: i32, white: i32) -> Int {
   require white > 0
-  claim -white <= 2 * (result * white - 10_000 * root) <= white
+  claim is_nearest(result, root, white)
 
   (10_000 * Int(root) + white / 2).floor_div(white)
 }

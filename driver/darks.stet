@@ -78,6 +78,8 @@ pub fn take_for(lit: Reading, hardware: Hardware, settings: Settings, map: [Pixe
 // Returns the part of each pixel's mean that came from light. Noise can make that negative.
 pub fn subtract(lit: Reading, dark: Reading) -> List<i32> {
   require lit.mean.size == dark.mean.size
+  claim result.size == lit.mean.size
+  claim every i in 0..result.size { result[i] == lit.mean[i] - dark.mean[i] }
 
   List.filled_by(lit.mean.size, i => lit.mean[i] - dark.mean[i])
 }

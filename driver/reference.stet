@@ -43,10 +43,15 @@ fn full_range(hardware: Hardware) -> Int { Int(hardware.saturation) * steps_per_
 // Maps the pixels, finds an exposure and reads the white tile, all in one lighting of the lamp.
 // Also returns the dark reading that it took.
 pub fn take_white(hardware: Hardware, settings: Settings, guess: Exposure) -> (White, Reading) {
-  // The reference carries the time, the temperature and the exposure of its lit frames.
+  // The reference is its lit frames less its dark ones, and carries the lit ones' conditions.
+  claim before darks.subtract(lit, dark) {
+    capture.is_average(0, lit) and capture.is_average(1, dark)
+  }
+
   claim if succeeds {
-    any darks.subtract(lit, _) returned light {
+    any darks.subtract(lit, dark) returned light {
       light == result.0.light
+        and dark == result.1
         and lit.started == result.0.taken_at
         and lit.temperature == result.0.temperature
         and lit.exposure == result.0.exposure

@@ -1,5 +1,5 @@
 import spectrometer { Refusal, Settings }
-import spectrometer/instrument { Hardware }
+import spectrometer/instrument { Hardware, Instrument }
 import spectrometer/simulator
 import ./rig { Rig, gaps }
 
@@ -12,6 +12,28 @@ test "a root's curve is within half a percent of the truth, despite bad pixels a
   curve = kit.measure_root()
   expect curve.reflectance.size == 256 and gaps(curve) == [7, 90, 140]
   expect kit.worst_error(curve) < 50.0
+}
+
+test "a pixel that gets under 1/64 of the range from the tile has no number" {
+  // The light fades gently to nothing, so that no pixel looks dead.
+  var kit = Rig.new()
+  kit.bench.place(wavelength => ((wavelength - 400.0) / 300.0).clamp(0.0, 1.0))
+  with Instrument = edit kit.bench { kit.driver.take_white() }
+  white = kit.driver.white else panic("there's a white reference")
+  expect white.map.all(pixel => pixel is :working)
+
+  faint = gaps(kit.measure_root())
+  expect faint.size > 5
+  for i, light in white.light { expect faint.has(i) == (64 * Int(light) < 65_000 * 256) }
+}
+
+test "a curve has the root's own temperature, and the reference's exposure" {
+  var kit = Rig.new()
+  kit.take_white()
+  kit.bench.sensor_temperature = each(25_200, 23_500)
+  curve = kit.measure_root()
+  expect curve.temperature == kit.bench.sensor_temperature
+  expect curve.exposure == kit.driver.white?.exposure
 }
 
 test "other widths and bit depths work too" {
