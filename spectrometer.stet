@@ -3,7 +3,7 @@
 pub module
 
 import ./driver/accumulator
-import ./driver/capture
+import ./driver/capture { Reading }
 import ./driver/curve
 import ./driver/darks { DarkTable }
 import ./driver/lighting
@@ -35,9 +35,20 @@ pub type Driver {
   claim every pub method { @hardware == old @hardware and @settings == old @settings }
 
 pub fn Driver.new(hardware: Hardware, settings: Settings = Settings {}) -> Driver {
-  claim result.hardware == hardware and result.settings == settings and result.white is none
+  claim result.hardware == hardware and result.settings == settings
+  claim result.white is none and result.dark_table.readings.is_empty()
 
   Driver { hardware, settings }
+}
+
+// A call's first average is of the tile or the root, and a later one is a dark reading.
+spec fn is_light_right_for_average() -> Bool {
+  if capture.average called { lighting.is_dark() } else { lighting.is_shining() }
+}
+
+// It's in the table, or this call has taken it.
+spec fn Driver.is_dark_reading(self, dark: Reading) -> Bool {
+  @dark_table.readings.has(dark) or capture.is_average(1, dark)
 }
 
 // Takes a white reference from the tile on the window. If that fails, the old one is kept.
@@ -61,6 +72,10 @@ pub fn Driver.take_white(edit self) fails Fault | Refusal uses Instrument {
 
   claim before darks.subtract(lit, dark) { darks.is_match(lit, dark, old @settings) }
   claim before DarkTable.store(_, _, capacity) { capacity == old @settings.dark_readings }
+
+  // A dark reading is taken with the lamp off and the shutter closed, and nothing else is stored.
+  claim before capture.average(_, _, _, _) { is_light_right_for_average() }
+  claim every dark in @dark_table.readings { (old self).is_dark_reading(dark) }
 
   guess = @white?.exposure else @hardware.shortest_exposure
   (white, dark) = reference.take_white(@hardware, @settings, guess)
@@ -126,6 +141,12 @@ pub fn Driver.measure(edit self) -> Curve fails Fault | Refusal uses Instrument 
   claim before darks.subtract(lit, dark) { darks.is_match(lit, dark, old @settings) }
   claim before DarkTable.store(_, _, capacity) { capacity == old @settings.dark_readings }
   claim if succeeds { darks.subtract returned _ }
+
+  // A dark reading is taken with the lamp off and the shutter closed, and nothing else is stored
+  // or subtracted.
+  claim before capture.average(_, _, _, _) { is_light_right_for_average() }
+  claim every dark in @dark_table.readings { (old self).is_dark_reading(dark) }
+  claim before darks.subtract(_, dark) { (old self).is_dark_reading(dark) }
 
   // The curve is the root's light over the tile's, once the dark reading is taken out.
   claim before darks.subtract(root, _) { capture.is_average(0, root) }

@@ -41,6 +41,10 @@ pub fn average(
 ) -> Reading {
   require map.size == hardware.pixels
 
+  // The light stays as the caller set it.
+  claim never uses Instrument.set_lamp
+  claim never uses Instrument.set_shutter
+
   // A frame that's offered is the latest, and at least the second since the exposure was set.
   claim before Accumulator.offer(_, offered, _, _) {
     last Instrument.read_frame(latest) returned _ and latest == offered

@@ -1,4 +1,4 @@
-import ../instrument { Exposure, Instrument, Temperature }
+import ../instrument { Exposure, Instrument, Shutter, Temperature }
 import ../simulator { Simulator, hardware }
 
 fn reading(temperature: Temperature, exposure: Exposure = 5ms) -> Reading {
@@ -37,6 +37,24 @@ test "a dark reading is dark, even if the lamp was on" with Instrument = Simulat
   Instrument.set_shutter(:open)
   dark = take_for(reading(25_000), hardware, Settings {}, map)
   expect dark.mean.all(level => level < 1600 * 256)
+}
+
+// Daylight gets in whenever the shutter is open, whatever the lamp does.
+type Daylight { shutter: Shutter = :open }
+
+Daylight is Instrument {
+  forward set_lamp, set_exposure, temperature, now, pause
+
+  fn set_shutter(edit self, shutter: Shutter) { @shutter = shutter }
+
+  fn read_frame(self, edit frame: [u16]) {
+    frame.fill(if @shutter is :open { 9000 } else { 100 })
+  }
+}
+
+test "it's taken behind the closed shutter" with Instrument = Simulator.new() {
+  dark = with Instrument = (Daylight {}) { take_for(reading(25_000), hardware, Settings {}, map) }
+  expect dark.mean.all(level => level == 100 * 256)
 }
 
 test "it's refused if the temperature has moved on" with Instrument = Simulator.new() {

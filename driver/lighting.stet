@@ -15,6 +15,13 @@ pub spec fn is_steady(warmup: Duration) -> Bool {
       and after Instrument.set_lamp(_) returned _ { Instrument.pause(warmup) returned _ })
 }
 
+pub spec fn is_shining() -> Bool {
+  last Instrument.set_lamp(lamp) returned _
+    and lamp is :on
+    and last Instrument.set_shutter(shutter) returned _
+    and shutter is :open
+}
+
 // Each command to light the lamp or open the shutter, even one that failed, is undone.
 pub spec fn is_put_out() -> Bool {
   (after Instrument.set_lamp(lamp) returned _ { lamp is :off or insisted_on_lamp() })

@@ -10,6 +10,7 @@ import ./refusal { Refusal }
 // Leaks show best in a long exposure, so this uses the longest that leaves them room to stand out.
 pub fn map_hot_pixels(hardware: Hardware) -> List<Pixel> {
   claim if succeeds { result.size == hardware.pixels }
+  claim before Instrument.read_frame(_) { lighting.is_dark() }
 
   lighting.darken()
   var frame = List.filled(hardware.pixels, u16(0)), exposure = hardware.longest_exposure
