@@ -32,6 +32,13 @@ pub type Driver {
   dark_table: DarkTable = DarkTable.new(),
 }
   claim @dark_table.readings.size <= @settings.dark_readings
+
+  // A stored dark reading has no saturated count for a pixel that's mapped as working now, even if
+  // it was taken under an earlier map.
+  claim every dark in @dark_table.readings {
+    @white is some(white) and dark.is_clean(white.map, @hardware.saturation)
+  }
+
   claim every pub method { @hardware == old @hardware and @settings == old @settings }
 
 pub fn Driver.new(hardware: Hardware, settings: Settings = Settings {}) -> Driver {

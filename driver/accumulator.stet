@@ -9,8 +9,29 @@ pub type FrameCount = Int where 1 <= it <= max_frames
 // A mean is in 256ths of a count, which keeps the precision that averaging gains.
 pub const steps_per_count = 256
 
-pub type Accumulator { sums: List<u32>, pub readonly frames: Size } where frames <= max_frames
+// The frames that went into an average. Only proofs have them, so they cost nothing.
+pub type Sources = ProofOnly<List<List<u16>>>
+
+pub spec fn total_at(sources: [List<u16>], pixel: Int) -> Int {
+  sources.sum(frame => Int(frame.get(pixel) else 0))
+}
+
+pub spec fn none_saturated(sources: [List<u16>], map: [Pixel], saturation: Int) -> Bool {
+  every frame in sources {
+    frame.size == map.size and every i in 0..map.size {
+      if map[i] is :working { frame[i] < saturation }
+    }
+  }
+}
+
+pub type Accumulator {
+  sums: List<u32>,
+  pub readonly frames: Size,
+  pub readonly sources: Sources = proof_only([]),
+} where frames <= max_frames
   claim every sum in @sums { sum <= 65_535 * @frames }
+  claim @sources.size == @frames
+  claim every i in 0..@sums.size { @sums[i] == total_at(@sources, i) }
 
 pub fn Accumulator.new(width: Size) -> Accumulator {
   claim result.frames == 0 and result.sums.size == width
@@ -27,7 +48,10 @@ pub fn Accumulator.offer(edit self, frame: [u16], map: [Pixel], saturation: u16)
 
   claim if not result { identical(self, old self) }
   claim @sums.size == frame.size
-  claim if result { @frames == old @frames + 1 }
+  claim if result {
+    @frames == old @frames + 1 and @sources == old @sources + [frame]
+  }
+
   claim if result {
     every i in 0..frame.size { @sums[i] == (old @sums)[i] + frame[i] }
   }
@@ -35,6 +59,7 @@ pub fn Accumulator.offer(edit self, frame: [u16], map: [Pixel], saturation: u16)
   if pixels.peak(frame, map) >= saturation { return false }
   add_frame(edit @sums, frame)
   @frames += 1
+  @sources = proof_only(@sources + [frame])
   true
 }
 

@@ -1,7 +1,7 @@
 // Gets frames from the sensor, singly or averaged.
 
 import ../instrument { Exposure, Hardware, Instrument, Temperature }
-import ./accumulator { Accumulator }
+import ./accumulator { Accumulator, Sources }
 import ./pixels { Pixel }
 import ./refusal { Refusal }
 import ./settings { Settings }
@@ -13,6 +13,18 @@ pub data Reading {
   temperature: Temperature,  // Just after the last frame.
   started: Duration,
   ended: Duration,
+  sources: Sources = proof_only([]),
+}
+
+// It's the rounded mean of its frames, and no working pixel is saturated in any of them.
+pub spec fn Reading.is_clean(self, map: [Pixel], saturation: Int) -> Bool {
+  count = @sources.size
+  count > 0
+    and @mean.size == map.size
+    and accumulator.none_saturated(@sources, map, saturation)
+    and every i in 0..@mean.size {
+      -count <= 2 * (@mean[i] * count - accumulator.total_at(@sources, i) * 256) <= count
+    }
 }
 
 // The reading is what a call of `average` returned, counting those calls from 0.
@@ -74,8 +86,10 @@ pub fn average(
   }
 
   claim if succeeds {
-    result.exposure == exposure and result.mean.size == hardware.pixels
+    result.exposure == exposure and result.sources.size == settings.frames
   }
+
+  claim if succeeds { result.is_clean(map, hardware.saturation) }
 
   // Each frame after the leftover is offered once, and the result is the mean of those accepted.
   claim before Accumulator.offer(_, _, _, _) {
@@ -98,6 +112,7 @@ pub fn average(
   while total.frames < settings.frames {
     invariant Instrument.read_frame.calls.size == 1 + total.frames + skipped
     invariant skipped <= settings.spare_frames
+    invariant accumulator.none_saturated(total.sources, map, hardware.saturation)
 
     Instrument.read_frame(edit frame)
     if not total.offer(frame, map, hardware.saturation) {
@@ -108,5 +123,5 @@ pub fn average(
 
   temperature = Instrument.temperature()
   ended = Instrument.now()
-  Reading { mean: total.mean(), exposure, temperature, started, ended }
+  Reading { mean: total.mean(), exposure, temperature, started, ended, sources: total.sources }
 }

@@ -46,6 +46,7 @@ const neighbors = 4
 // saw less than `usable` is no evidence, since the lamp may just be faint there.
 pub fn mark_dead(edit map: [Pixel], light: [i32], usable: Int) {
   require map.size == light.size
+  claim every i in 0..map.size { map[i] == (old map)[i] or map[i] is :dead }
 
   for i, own in light {
     if map[i] is :hot { continue }
@@ -62,6 +63,7 @@ pub fn mark_dead(edit map: [Pixel], light: [i32], usable: Int) {
 
 pub fn any_recovered(earlier: [Pixel], later: [Pixel]) -> Bool {
   require earlier.size == later.size
+  claim result == any i in 0..later.size { later[i] is :working and earlier[i] is not :working }
 
   for i, pixel in later {
     if pixel is :working and earlier[i] is not :working { return true }

@@ -67,6 +67,8 @@ pub fn take_white(hardware: Hardware, settings: Settings, guess: Exposure) -> (W
     }
   }
 
+  claim if succeeds { result.1.is_clean(result.0.map, hardware.saturation) }
+
   var map = survey.map_hot_pixels(hardware)
   lit = lighting.lit(hardware.warmup, () => {
     capture.average(hardware, settings, map, search.find_exposure(hardware, map, guess))
