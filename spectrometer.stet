@@ -6,6 +6,7 @@ import ./driver/accumulator
 import ./driver/capture { Reading }
 import ./driver/curve
 import ./driver/darks { DarkTable }
+import ./driver/faults { has_faulted }
 import ./driver/lighting
 import ./driver/pixels
 import ./driver/reference
@@ -60,6 +61,7 @@ spec fn Driver.is_dark_reading(self, dark: Reading) -> Bool {
 
 // Takes a white reference from the tile on the window. If that fails, the old one is kept.
 pub fn Driver.take_white(edit self) fails Fault | Refusal uses Instrument {
+  claim (fails Fault) == has_faulted()
   claim if fails { identical(self, old self) }
   claim if succeeds {
     last reference.take_white returned taken and @white == taken.0
@@ -98,6 +100,12 @@ pub fn Driver.take_white(edit self) fails Fault | Refusal uses Instrument {
 
 // Says why the next root needs a fresh white reference first, or returns none if it doesn't.
 pub fn Driver.white_need(self) -> WhiteNeed? fails Fault uses Instrument {
+  claim fails == has_faulted()
+  claim if succeeds { (result == :missing) == (@white is none) }
+  claim if succeeds {
+    (result is none) == (@white_is_fresh() and @white_will_last())
+  }
+
   white = @white else return :missing
   temperature = Instrument.temperature()
   now = Instrument.now()
@@ -117,9 +125,32 @@ spec fn Driver.white_is_fresh(self) -> Bool {
     and -@settings.max_white_drift <= temperature - white.temperature <= @settings.max_white_drift
 }
 
+// It won't be too old when a root's frames are in, if they take no longer than they have to.
+spec fn Driver.white_will_last(self) -> Bool {
+  @white is some(white)
+    and last Instrument.now returned now
+    and (now + @hardware.warmup + white.exposure * @settings.frames).micros()
+      <= white.taken_at.micros() + @settings.max_white_age.micros()
+}
+
 // Measures the root on the window, at the white reference's exposure.
 pub fn Driver.measure(edit self) -> Curve fails Fault | Refusal uses Instrument {
   claim @white == old @white
+  claim (fails Fault) == has_faulted()
+
+  // A root is only refused for its reference, for saturation, or for want of a dark reading.
+  claim if fails Refusal(_) {
+    last Driver.white_need returned some(_)
+      or (capture.average.calls.size == 1 and not (old self).white_is_fresh())
+      or capture.average failed :saturated
+      or darks.take_for failed :unsteady_temperature
+  }
+
+  // A dark reading is only taken if none in the table will do.
+  claim before darks.take_for(root, _, _, _) {
+    capture.is_average(0, root)
+      and every dark in old @dark_table.readings { not darks.is_match(root, dark, old @settings) }
+  }
 
   // A curve is only made if the reference was fresh once the root's frames were in.
   claim if succeeds { DarkTable.correct returned _ }
@@ -129,6 +160,7 @@ pub fn Driver.measure(edit self) -> Curve fails Fault | Refusal uses Instrument 
 
   // The lamp is lit at most once, and only while the reference is fresh.
   claim before Instrument.set_lamp(lamp) { lamp is :off or (old self).white_is_fresh() }
+  claim before Instrument.set_lamp(lamp) { lamp is :off or (old self).white_will_last() }
   claim Instrument.set_lamp(:on).calls.size <= 1
   claim lighting.is_put_out()
   claim fails Fault or lighting.is_dark()

@@ -1,7 +1,8 @@
 // Gets frames from the sensor, singly or averaged.
 
-import ../instrument { Exposure, Hardware, Instrument, Temperature }
+import ../instrument { Exposure, Fault, Hardware, Instrument, Temperature }
 import ./accumulator { Accumulator, Sources }
+import ./faults { has_faulted }
 import ./pixels { Pixel }
 import ./refusal { Refusal }
 import ./settings { Settings }
@@ -52,6 +53,7 @@ pub fn average(
   exposure: Exposure,
 ) -> Reading {
   require map.size == hardware.pixels
+  claim (fails Fault) == has_faulted()
 
   // The light stays as the caller set it.
   claim never uses Instrument.set_lamp

@@ -21,13 +21,23 @@ fn suits(dark: Reading, lit: Reading, max_drift: Drift) -> Bool {
   dark.exposure == lit.exposure and drift(dark, lit) <= max_drift
 }
 
-fn drift(dark: Reading, lit: Reading) -> Int { (Int(dark.temperature) - lit.temperature).abs() }
+fn drift(dark: Reading, lit: Reading) -> Int {
+  claim result == max(dark.temperature - lit.temperature, lit.temperature - dark.temperature)
+
+  (Int(dark.temperature) - lit.temperature).abs()
+}
 
 // Finds the suitable reading that's nearest in temperature, and the newest of those that tie.
 pub fn DarkTable.find(self, lit: Reading, max_drift: Drift) -> Size? {
   claim if result is some(at) { at < @readings.size and suits(@readings[at], lit, max_drift) }
   claim if result is none {
     every dark in @readings { not suits(dark, lit, max_drift) }
+  }
+
+  claim if result is some(at) {
+    every dark in @readings {
+      if suits(dark, lit, max_drift) { drift(@readings[at], lit) <= drift(dark, lit) }
+    }
   }
 
   var best: Size? = none
@@ -68,6 +78,10 @@ pub fn DarkTable.correct(
 // Takes a new dark reading to go with a lit one.
 pub fn take_for(lit: Reading, hardware: Hardware, settings: Settings, map: [Pixel]) -> Reading {
   require map.size == hardware.pixels
+  claim if fails Refusal(_) {
+    capture.average failed :saturated
+      or (last capture.average returned dark and not is_match(lit, dark, settings))
+  }
 
   lighting.darken()
   dark = capture.average(hardware, settings, map, lit.exposure)

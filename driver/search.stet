@@ -1,7 +1,8 @@
 // Searches for an exposure at which the white tile nearly fills the range.
 
-import ../instrument { Exposure, Hardware }
+import ../instrument { Exposure, Fault, Hardware }
 import ./capture
+import ./faults { has_faulted }
 import ./pixels { Pixel }
 import ./refusal { Refusal }
 
@@ -33,6 +34,16 @@ fn next_exposure(hardware: Hardware, exposure: Exposure, peak: u16) -> Exposure 
 // Probes with single frames, starting from a guess. The lamp has to be lit.
 pub fn find_exposure(hardware: Hardware, map: [Pixel], guess: Exposure) -> Exposure {
   require map.size == hardware.pixels
+  claim (fails Fault) == has_faulted()
+
+  // The brightest working pixel of the last probe, at that exposure, filled 80% to 92% of the
+  // range.
+  claim if succeeds {
+    last capture.single(exposure, frame) returned _
+      and exposure == result
+      and frame.size == map.size
+      and 80 * hardware.saturation <= 100 * pixels.peak(frame, map) <= 92 * hardware.saturation
+  }
 
   var frame = List.filled(hardware.pixels, u16(0)), exposure = guess
   for _ in 0..max_probes {

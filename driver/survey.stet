@@ -1,8 +1,9 @@
 // Finds the hot pixels, with the lamp off. This has to come before the search for an exposure,
 // which a pixel that's stuck high would defeat.
 
-import ../instrument { Exposure, Hardware, Instrument }
+import ../instrument { Exposure, Fault, Hardware, Instrument }
 import ./capture
+import ./faults { has_faulted }
 import ./lighting
 import ./pixels { Pixel }
 import ./refusal { Refusal }
@@ -10,6 +11,7 @@ import ./refusal { Refusal }
 // Leaks show best in a long exposure, so this uses the longest that leaves them room to stand out.
 pub fn map_hot_pixels(hardware: Hardware) -> List<Pixel> {
   claim if succeeds { result.size == hardware.pixels }
+  claim (fails Fault) == has_faulted()
   claim before Instrument.read_frame(_) { lighting.is_dark() }
 
   lighting.darken()
