@@ -58,6 +58,18 @@ A root takes one warmup and 17 frames of lamp time, which is 1.8 s on the simula
 take none. With 3,648 pixels, the driver's own work was about 25 µs a root on an x86-64 server
 (bench/main.stet).
 
+## How accurate it is
+On the simulator, with its usual noise and the default settings, a curve is within half a percentage
+point of the truth **up to 40 °C at a `brightness` of 1 or more.** That limit is 7 °C lower for each
+halving of the brightness. It takes a temperature that's steady during each call, and doesn't cover
+a pixel whose defect is too slight or too new to be mapped.
+
+Beyond the limit, the error can be larger, and the driver doesn't refuse. A dark reading that's
+reused 0.25 °C away misses 2.5% of the dark current, which matters more as heat raises that current
+or a dim lamp lengthens the exposure. That costs about 0.65 points at 55 °C, and 2.2 points at 45 °C
+with a `brightness` of 0.1. A `max_dark_drift` of 10 brings both under half a point, at the cost of
+more dark readings, and of a refusal if the temperature moves that far during a call.
+
 ## What's proved
 These hold whatever counts, times, temperatures and faults the instrument reports.
 - A frame enters an average only if no pixel that's mapped as working is saturated in it. The sums
@@ -73,7 +85,7 @@ These hold whatever counts, times, temperatures and faults the instrument report
 
 ## What's only tested
 These are tested on the simulator, and nothing has been tried on real hardware.
-- Good measurements aren't refused, and a curve is within half a percentage point of the truth.
+- Good measurements aren't refused, and a curve is as accurate as the section above says.
 - The right pixels are mapped as faulty, and the search fills 80% to 92% of the range.
 - Dark readings are reused, and the lamp isn't lit for a reference that would expire meanwhile.
 - After a fault in any one call, the lamp is off and the next try works.
