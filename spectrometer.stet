@@ -94,6 +94,7 @@ pub fn Driver.take_white(edit self) fails Fault | Refusal uses Instrument {
     @dark_table = DarkTable.new()
   }
 
+  @dark_table.forget_roots()
   _ = @dark_table.store(dark, @settings.dark_readings)
   @white = white
 }

@@ -182,6 +182,21 @@ test "a pixel that recovers isn't corrected by a dark reading from when it was s
   expect gaps(kit.measure_root()).is_empty()
 }
 
+test "nor is one that stuck and recovered between two references, and so was never mapped" {
+  var kit = Rig.new(Settings { dark_readings: each(1, 2, 16) })
+  kit.take_white()
+  kit.bench.defects[30] = :stuck(each(0, 20_000))
+  for temperature in [i32(26_000), 26_500] {
+    kit.bench.sensor_temperature = temperature
+    _ = kit.measure_root()
+  }
+
+  kit.bench.defects.clear()
+  kit.bench.sensor_temperature = 25_000
+  kit.take_white()
+  expect needs_a_dark(edit kit, each(26_000, 26_500))
+}
+
 test "the lamp isn't lit for a reference that would expire during the warmup" {
   var kit = Rig.new()
   kit.take_white()
