@@ -32,6 +32,7 @@ pub type Driver {
   pub readonly white: White? = none,
   dark_table: DarkTable = DarkTable.new(),
 }
+  claim if @white is some(white) { capture.is_allowed(white.exposure, @hardware) }
   claim @dark_table.readings.size <= @settings.dark_readings
 
   // A stored dark reading has no saturated count for a pixel that's mapped as working now, even if
@@ -62,6 +63,7 @@ spec fn Driver.is_dark_reading(self, dark: Reading) -> Bool {
 // Takes a white reference from the tile on the window. If that fails, the old one is kept.
 pub fn Driver.take_white(edit self) fails Fault | Refusal uses Instrument {
   claim (fails Fault) == has_faulted()
+  claim before Instrument.set_exposure(exposure) { capture.is_allowed(exposure, old @hardware) }
   claim if fails { identical(self, old self) }
   claim if succeeds {
     last reference.take_white returned taken and @white == taken.0
@@ -138,6 +140,7 @@ spec fn Driver.white_will_last(self) -> Bool {
 pub fn Driver.measure(edit self) -> Curve fails Fault | Refusal uses Instrument {
   claim @white == old @white
   claim (fails Fault) == has_faulted()
+  claim before Instrument.set_exposure(exposure) { capture.is_allowed(exposure, old @hardware) }
 
   // A root is only refused for its reference, for saturation, or for want of a dark reading.
   claim if fails Refusal(_) {

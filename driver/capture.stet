@@ -33,6 +33,10 @@ pub spec fn is_average(number: Size, reading: Reading) -> Bool {
   number < average.calls.size and average.calls[number].result == reading
 }
 
+pub spec fn is_allowed(exposure: Duration, hardware: Hardware) -> Bool {
+  hardware.shortest_exposure <= exposure <= hardware.longest_exposure
+}
+
 // Sets the exposure and drops the leftover frame. That's done even if the exposure is the same as
 // before, since the lamp, the shutter or the sample may have changed, or a command may have failed.
 pub fn begin(exposure: Exposure, edit scratch: [u16]) {

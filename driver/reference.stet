@@ -69,6 +69,13 @@ pub fn take_white(hardware: Hardware, settings: Settings, guess: Exposure) -> (W
 
   claim if succeeds { result.1.is_clean(result.0.map, hardware.saturation) }
 
+  // A pixel that isn't hot filled 3/4 of the range, and one got 1/4 of it from the lamp.
+  claim if succeeds {
+    last survey.map_hot_pixels returned map and any darks.subtract(lit, _) returned light {
+      fills(lit.mean, map, 3, hardware) and fills(light, map, 1, hardware)
+    }
+  }
+
   var map = survey.map_hot_pixels(hardware)
   lit = lighting.lit(hardware.warmup, () => {
     capture.average(hardware, settings, map, search.find_exposure(hardware, map, guess))
@@ -93,6 +100,12 @@ pub fn take_white(hardware: Hardware, settings: Settings, guess: Exposure) -> (W
   }
 
   (white, dark)
+}
+
+spec fn fills(levels: [i32], map: [Pixel], quarters: Int, hardware: Hardware) -> Bool {
+  levels.size == map.size and any i in 0..map.size {
+    map[i] is :working and 4 * levels[i] >= quarters * 256 * hardware.saturation
+  }
 }
 
 fn reaches(levels: [i32], map: [Pixel], wanted: Int) -> Bool {

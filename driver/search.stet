@@ -35,6 +35,7 @@ fn next_exposure(hardware: Hardware, exposure: Exposure, peak: u16) -> Exposure 
 pub fn find_exposure(hardware: Hardware, map: [Pixel], guess: Exposure) -> Exposure {
   require map.size == hardware.pixels
   claim (fails Fault) == has_faulted()
+  claim if succeeds and capture.is_allowed(guess, hardware) { capture.is_allowed(result, hardware) }
 
   // The brightest working pixel of the last probe, at that exposure, filled 80% to 92% of the
   // range.

@@ -40,6 +40,7 @@ test "light that no exposure suits is refused" {
   expect find_exposure(hardware, map, 1ms) fails Refusal.too_dim
   Instrument.brightness = 2000.0
   expect find_exposure(hardware, map, 1ms) fails Refusal.too_bright
+  expect Instrument.set_exposure.calls.all(call => 20us <= call.args.exposure <= 500ms)
 }
 
 // Whatever the exposure, its probes are by turns too dim and too bright.
@@ -57,5 +58,6 @@ Flicker is Instrument {
 test "the search gives up on light that keeps changing" {
   with Instrument = (Flicker {}) {
     expect find_exposure(hardware, map, 1ms) fails Refusal.unsteady_light
+    expect Instrument.set_exposure.calls.size == 32
   }
 }
