@@ -6,6 +6,8 @@
 - Does the root cover the window? We assume so. Dark readings are taken behind the closed shutter,
   so they don't correct for daylight that leaks in around a sample.
 - Is warmup a fixed time? We assume so, and wait for all of it whenever the lamp is lit.
+- How accurate must a curve be? We don't refuse one for heat or a dim lamp, though a reused dark
+  reading can then put it points out (README.md). Should `max_dark_drift` tighten by itself there?
 
 ## Rules that must always hold
 1. A frame with a saturated working pixel never enters an average.
@@ -15,8 +17,10 @@
 4. The lamp is never left on, unless it won't obey, which is reported. It isn't lit for a root whose
    white reference is already stale.
 5. No light is measured before the lamp has warmed up.
-6. The dark reading that is subtracted has the same exposure, and nearly the same temperature.
+6. The dark reading that is subtracted was taken with the lamp off and the shutter closed, at the
+   same exposure and nearly the same temperature.
 7. A pixel that is mapped as faulty never puts a number in a curve.
+8. No exposure is outside the data sheet's limits.
 
 ## Other rules
 - A reference's age runs from before the tile's first frame to after the root's last. Exactly the

@@ -72,22 +72,56 @@ more dark readings, and of a refusal if the temperature moves that far during a 
 
 ## What's proved
 These hold whatever counts, times, temperatures and faults the instrument reports.
-- A frame enters an average only if no pixel that's mapped as working is saturated in it. The sums
-  are exact, and the mean is rounded to the nearest 256th of a count.
+
+**Averages**
+- A frame enters an average only if no pixel that's mapped as working is saturated in it. That stays
+  true of a stored dark reading when the map changes.
 - The first frame after the exposure is set never enters an average.
+- An average is of exactly `frames` frames, rounded to the nearest 256th of a count. It's refused
+  only when more than `spare_frames` were saturated.
+
+**Curves**
+- Each number is the root's average less a dark reading, over the tile's average less its own,
+  rounded to the nearest ten-thousandth. A pixel has a number exactly if it's mapped as working and
+  got 1/64 of the range from the tile. The curve has the root's temperature and the tile's exposure.
 - A root gets a curve only if the white reference was within its limits of age and temperature, both
   before the lamp was lit and after the root's last frame.
-- Every command to light the lamp is followed by one to put it out. A call that lit it never
-  leaves it on without reporting a `Fault`.
+- A root is refused only if it needs a fresh reference, an average ran out of spare frames, or a new
+  dark reading was too far off in temperature. `white_need` returns none exactly if the reference is
+  fresh and will last through the warmup and `frames` exposures, and only then is the lamp lit.
+
+**Dark readings**
+- They're taken with the lamp off and the shutter closed, and the tile and roots with the lamp on
+  and the shutter open.
+- The one that's subtracted has the same exposure, and is within `max_dark_drift`. A root gets a new
+  one only if none in the table will do. The table never has more than `dark_readings`.
+
+**The instrument**
+- After each command to light the lamp or open the shutter, the driver gives the opposite one, and
+  gives it again if it fails. A `take_white` or `measure` that reports no `Fault` ends with the lamp
+  off and the shutter closed.
+- A call reports a `Fault` exactly if one of the instrument's operations failed.
 - No frame is read with the lamp on until the driver has paused for the whole warmup.
-- The dark reading that's subtracted has the same exposure, and is within `max_dark_drift`.
-- A pixel that's mapped as faulty has no number in a curve.
+- Every exposure is within the limits in `Hardware`.
+
+### Where the proofs stop
+- They're about the commands that the driver gives and the answers that it gets. They can't tell if
+  a shutter really closed, the thermometer is right, the sensor runs just one frame ahead, or the
+  tile is on the window.
+- A lamp that fails both its commands stays on until a later `take_white` or `measure` gets through.
+- They take the map of pixels as it is, and don't say that it's right.
+- They don't show that a call ends, or that it never panics. After a panic, the lamp may be on.
 
 ## What's only tested
 These are tested on the simulator, and nothing has been tried on real hardware.
-- Good measurements aren't refused, and a curve is as accurate as the section above says.
-- The right pixels are mapped as faulty, and the search fills 80% to 92% of the range.
-- Dark readings are reused, and the lamp isn't lit for a reference that would expire meanwhile.
-- After a fault in any one call, the lamp is off and the next try works.
+- A curve is as accurate as "How accurate it is" says.
+- The right pixels are mapped as faulty, the search settles, and a good tile isn't refused.
+- Which dark readings are kept and which one is reused, and the reason given for a stale reference.
+- If the lamp was off and any one operation then faults, the call ends with it off and the shutter
+  closed, even around a refusal. After such a fault in a good measurement, the next try works.
 
-That frames, maps and readings have the same width is checked at run time.
+## What's checked at run time
+- The search ends on a probe that fills 80% to 92% of the range, and the tile gives enough light
+  (NOTES.md). Otherwise the reference is refused.
+- Frames, maps and readings have the same width, and arithmetic doesn't overflow. Otherwise the call
+  panics.
