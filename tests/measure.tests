@@ -1,6 +1,6 @@
 import spectrometer { Refusal, Settings }
 import spectrometer/instrument { Hardware, Instrument }
-import spectrometer/simulator
+import spectrometer/simulator { Defect }
 import ./rig { Rig, gaps }
 
 test "a root's curve is within half a percent of the truth, despite bad pixels and glints" {
@@ -195,6 +195,22 @@ test "nor is one that stuck and recovered between two references, and so was nev
   kit.bench.sensor_temperature = 25_000
   kit.take_white()
   expect needs_a_dark(edit kit, each(26_000, 26_500))
+}
+
+test "nor are pixels whose defect a reference missed, once they've recovered" {
+  // Five in a row are too many to be mapped as dead, and this leak is too slight to be hot.
+  defect: Defect = each(:stuck(0), :leaky(2.0))
+  var kit = Rig.new()
+  for pixel in 20..25 { kit.bench.defects[pixel] = defect }
+  kit.take_white()
+
+  kit.bench.defects.clear()
+  kit.bench.sensor_temperature = 26_000
+  kit.take_white()
+  kit.bench.sensor_temperature = 25_000
+  curve = kit.measure_root()
+  expect gaps(curve).is_empty()
+  expect kit.worst_error(curve) < 50.0
 }
 
 test "the lamp isn't lit for a reference that would expire during the warmup" {
