@@ -88,6 +88,11 @@ pub fn Driver.take_white(edit self) fails Fault | Refusal uses Instrument {
   claim before capture.average(_, _, _, _) { is_light_right_for_average() }
   claim every dark in @dark_table.readings { (old self).is_dark_reading(dark) }
 
+  // A fresh reference is a fresh start. Nothing that the sensor read before it can reach a curve.
+  claim if succeeds {
+    every dark in @dark_table.readings { capture.is_average(1, dark) }
+  }
+
   guess = @white?.exposure else @hardware.shortest_exposure
   (white, dark) = reference.take_white(@hardware, @settings, guess)
 
