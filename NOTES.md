@@ -44,6 +44,5 @@
   1/3 at the shortest exposure.
 - The dark reading nearest in temperature is used, with no interpolation. If none suits, one is taken
   after the lamp goes out, and the measurement is refused if the temperature has moved too far by then.
-- A full table drops its oldest reading. The table is emptied when a faulty pixel recovers.
-- A new white reference drops the dark readings that were taken for roots, since a pixel may have
-  been stuck in those without ever being mapped. Those that were taken for references are kept.
+- A full table drops its oldest reading. A new white reference starts the table afresh, with its own
+  dark reading, since a pixel may have been faulty in the others without ever being mapped.

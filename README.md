@@ -74,8 +74,7 @@ more dark readings, and of a refusal if the temperature moves that far during a 
 These hold whatever counts, times, temperatures and faults the instrument reports.
 
 **Averages**
-- A frame enters an average only if no pixel that's mapped as working is saturated in it. That stays
-  true of a stored dark reading when the map changes.
+- A frame enters an average only if no pixel that's mapped as working is saturated in it.
 - The first frame after the exposure is set never enters an average.
 - An average is of exactly `frames` frames, rounded to the nearest 256th of a count. It's refused
   only when more than `spare_frames` were saturated.
@@ -95,6 +94,7 @@ These hold whatever counts, times, temperatures and faults the instrument report
   and the shutter open.
 - The one that's subtracted has the same exposure, and is within `max_dark_drift`. A root gets a new
   one only if none in the table will do. The table never has more than `dark_readings`.
+- None from before the latest white reference is used.
 
 **The instrument**
 - After each command to light the lamp or open the shutter, the driver gives the opposite one, and

@@ -35,8 +35,7 @@ pub type Driver {
   claim if @white is some(white) { capture.is_allowed(white.exposure, @hardware) }
   claim @dark_table.readings.size <= @settings.dark_readings
 
-  // A stored dark reading has no saturated count for a pixel that's mapped as working now, even if
-  // it was taken under an earlier map.
+  // A stored dark reading has no saturated count for a pixel that's mapped as working now.
   claim every dark in @dark_table.readings {
     @white is some(white) and dark.is_clean(white.map, @hardware.saturation)
   }
@@ -96,12 +95,8 @@ pub fn Driver.take_white(edit self) fails Fault | Refusal uses Instrument {
   guess = @white?.exposure else @hardware.shortest_exposure
   (white, dark) = reference.take_white(@hardware, @settings, guess)
 
-  // The readings in the table say nothing true of a pixel that was faulty when they were taken.
-  if @white is some(previous) and pixels.any_recovered(previous.map, white.map) {
-    @dark_table = DarkTable.new()
-  }
-
-  @dark_table.forget_roots()
+  // A pixel may have been faulty in the earlier dark readings, in a way that no map showed.
+  @dark_table = DarkTable.new()
   _ = @dark_table.store(dark, @settings.dark_readings)
   @white = white
 }

@@ -9,9 +9,7 @@ import ./settings { Drift, Settings, TableSize }
 
 pub type DarkTable {
   pub readonly readings: List<Reading> = [],  // The oldest is first.
-  pub readonly for_roots: Size = 0,           // How many of the newest were taken for a root.
 }
-  claim @for_roots <= @readings.size
 
 pub fn DarkTable.new() -> DarkTable { DarkTable {} }
 
@@ -77,17 +75,7 @@ pub fn DarkTable.correct(
   if @find(lit, settings.max_dark_drift) is some(at) { return subtract(lit, @readings[at]) }
 
   at = @store(take_for(lit, hardware, settings, map), settings.dark_readings)
-  @for_roots = min(@for_roots + 1, @readings.size)
   subtract(lit, @readings[at])
-}
-
-// Drops the readings that `correct` took. No pixels were mapped along with those, so one may have
-// been stuck in them and have recovered unnoticed.
-pub fn DarkTable.forget_roots(edit self) {
-  claim @readings == (old @readings)[..old @readings.size - old @for_roots] and @for_roots == 0
-
-  @readings.truncate(@readings.size - @for_roots)
-  @for_roots = 0
 }
 
 // Takes a new dark reading to go with a lit one.

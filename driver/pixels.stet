@@ -60,14 +60,3 @@ pub fn mark_dead(edit map: [Pixel], light: [i32], usable: Int) {
     if 2 * brighter > compared { map[i] = :dead }
   }
 }
-
-pub fn any_recovered(earlier: [Pixel], later: [Pixel]) -> Bool {
-  require earlier.size == later.size
-  claim result == any i in 0..later.size { later[i] is :working and earlier[i] is not :working }
-
-  for i, pixel in later {
-    if pixel is :working and earlier[i] is not :working { return true }
-  }
-
-  false
-}

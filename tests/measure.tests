@@ -100,8 +100,16 @@ test "dark current is tracked as the day warms, and old readings are reused as i
   expect needs_a_dark(edit kit, 40_000)
   expect needs_a_dark(edit kit, 52_000)
   expect not needs_a_dark(edit kit, 40_100)
-  kit.take_white()
   expect not needs_a_dark(edit kit, 24_900)
+}
+
+test "a fresh reference leaves only its own dark reading" {
+  var kit = Rig.new()
+  kit.take_white()
+  kit.bench.sensor_temperature = 26_000
+  kit.take_white()
+  expect not needs_a_dark(edit kit, 26_000)
+  expect needs_a_dark(edit kit, 25_000)
 }
 
 test "the table keeps just as many dark readings as the settings say" {
