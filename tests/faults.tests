@@ -1,5 +1,5 @@
 import spectrometer { Refusal, Settings }
-import spectrometer/instrument { Fault, Hardware, Instrument }
+import spectrometer/instrument { Fault, Hardware, Instrument, Temperature }
 import spectrometer/simulator
 import ./rig { Rig }
 
@@ -61,5 +61,25 @@ test "a lamp that wouldn't obey goes out at the next measurement, even one that'
 
   kit.bench.failing_calls = []
   expect kit.measure_root() fails Refusal.needs_white(_)
+  expect kit.is_dark()
+}
+
+type BrokenThermometer {}
+
+BrokenThermometer is Instrument {
+  forward set_lamp, set_shutter, set_exposure, read_frame, now, pause
+
+  fn temperature(self) -> Temperature { fail Fault { code: 7 } }
+}
+
+test "it goes out even if the thermometer has failed by then" {
+  var kit = Rig.new()
+  kit.take_white()
+  with Instrument = edit kit.bench {
+    Instrument.set_lamp(:on)
+    Instrument.set_shutter(:open)
+    with Instrument = (BrokenThermometer {}) { expect kit.driver.measure() fails Fault { code: 7 } }
+  }
+
   expect kit.is_dark()
 }
