@@ -22,9 +22,12 @@ pub spec fn is_shining() -> Bool {
     and shutter is :open
 }
 
-// Each command to light the lamp or open the shutter, even one that failed, is undone.
+// The light is put out, since an earlier call may have left it on. So it is after each command to
+// light the lamp or open the shutter, even one that failed.
 pub spec fn is_put_out() -> Bool {
-  (after Instrument.set_lamp(lamp) returned _ { lamp is :off or insisted_on_lamp() })
+  insisted_on_lamp()
+    and insisted_on_shutter()
+    and (after Instrument.set_lamp(lamp) returned _ { lamp is :off or insisted_on_lamp() })
     and (after Instrument.set_lamp(lamp) failed _ { lamp is :off or insisted_on_lamp() })
     and (after Instrument.set_shutter(to) returned _ { to is :closed or insisted_on_shutter() })
     and (after Instrument.set_shutter(to) failed _ { to is :closed or insisted_on_shutter() })
