@@ -28,8 +28,8 @@
 - A reference that's refused for its temperature is good again if the temperature comes back.
 - A command to put the lamp out or close the shutter gets a second try. Its `Fault` is reported even
   if that try works, and in place of any `Refusal`.
-- A `measure` that's refused for its reference still tells the lamp to go out, in case an earlier
-  call left it on. `white_need` gives no commands.
+- `take_white` and `measure` begin by putting the light out, in case an earlier call left it on.
+  `white_need` gives no commands.
 - A failed `take_white` keeps the old reference.
 - Roots are read at the tile's exposure, so one that's much brighter than the tile is refused.
 - Pixels are mapped afresh at each white reference, and only then. Until the next, one that sticks at

@@ -97,9 +97,8 @@ These hold whatever counts, times, temperatures and faults the instrument report
 - None from before the latest white reference is used.
 
 **The instrument**
-- After each command to light the lamp or open the shutter, the driver gives the opposite one, and
-  gives it again if it fails. A `take_white` or `measure` that reports no `Fault` ends with the lamp
-  off and the shutter closed.
+- Every `take_white` and `measure` leaves the lamp told to go out and the shutter told to close,
+  twice if the first try failed. One that reports no `Fault` ends with both done.
 - A call reports a `Fault` exactly if one of the instrument's operations failed.
 - No frame is read with the lamp on until the driver has paused for the whole warmup.
 - Every exposure is within the limits in `Hardware`.
@@ -117,8 +116,8 @@ These are tested on the simulator, and nothing has been tried on real hardware.
 - A curve is as accurate as "How accurate it is" says.
 - The right pixels are mapped as faulty, the search settles, and a good tile isn't refused.
 - Which dark readings are kept and which one is reused, and the reason given for a stale reference.
-- If the lamp was off and any one operation then faults, the call ends with it off and the shutter
-  closed, even around a refusal. After such a fault in a good measurement, the next try works.
+- If any one operation faults, the call ends with the lamp off and the shutter closed, even around a
+  refusal. After such a fault in a good measurement, the next try works.
 
 ## What's checked at run time
 - The search ends on a probe that fills 80% to 92% of the range, and the tile gives enough light

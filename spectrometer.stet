@@ -208,10 +208,8 @@ pub fn Driver.measure(edit self) -> Curve fails Fault | Refusal uses Instrument 
       and every i in 0..white.map.size { white.map[i] is :working or result.reflectance[i] is none }
   }
 
-  if @white_need() is some(need) {
-    lighting.darken()  // An earlier call may have left a lamp that wouldn't obey.
-    fail Refusal.needs_white(need)
-  }
+  lighting.darken()  // An earlier call may have left a lamp that wouldn't obey.
+  if @white_need() is some(need) { fail Refusal.needs_white(need) }
 
   white = @white else panic("`white_need` reports a missing reference")
   lit = lighting.lit(@hardware.warmup, () => {

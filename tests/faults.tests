@@ -24,7 +24,7 @@ fn run_into(edit kit: Rig, mishap: Mishap) {
 test "a lamp that misses its command after a refusal is told again" {
   var kit = Rig.new()
   kit.take_white()
-  call = kit.bench.calls + 15
+  call = kit.bench.calls + 17  // This puts the lamp out after the last spare frame.
   kit.bench.failing_calls = [call]
   expect run_into(edit kit, :glossy_root) fails Fault { code: call }
   expect kit.is_dark()
