@@ -1,6 +1,8 @@
 // A good tile under a good lamp gives a reference, despite what the driver is meant to cope with.
 
-import spectrometer/instrument { Instrument }
+import spectrometer { Settings }
+import spectrometer/instrument { Hardware, Instrument, Shutter }
+import spectrometer/simulator
 import ./rig { Rig }
 
 test "a glint in every sixth frame doesn't keep a tile from being read, wherever it falls" {
@@ -13,4 +15,46 @@ test "a glint in every sixth frame doesn't keep a tile from being read, wherever
   }
 
   expect kit.take_white() succeeds
+}
+
+// Saturates a pixel in the first `burst` of every `period` lit frames.
+type Glints { burst: Size, period: Size, position: Size, is_open: Bool = false }
+
+Glints is Instrument {
+  forward set_lamp, set_exposure, temperature, now, pause
+
+  fn set_shutter(edit self, shutter: Shutter) {
+    Instrument.set_shutter(shutter)
+    @is_open = shutter is :open
+  }
+
+  fn read_frame(edit self, edit frame: [u16]) {
+    Instrument.read_frame(edit frame)
+    if not @is_open { return }
+    if @position % @period < @burst { frame[0] = 65_000 }
+    @position += 1
+  }
+}
+
+test "nor do any bursts of glints that an average has the spare frames for" {
+  // The shortest period puts 8 glints or fewer in any 24 frames.
+  (burst, shortest_period) = each((1, 3), (2, 6), (3, 11), (4, 12), (6, 22), (8, 24))
+  period = shortest_period + each(0..6)
+  var kit =
+    Rig.new(Settings { frames: 16, spare_frames: 8 }, Hardware { ..simulator.hardware, pixels: 8 })
+
+  // The search may start from an earlier exposure that's too long, right or too short.
+  if each(none, some(0.1), some(1.0), some(10.0)) is some(earlier) {
+    kit.bench.brightness = earlier
+    kit.take_white()
+    kit.bench.brightness = 1.0
+  }
+
+  with Instrument = edit kit.bench {
+    with Instrument = (Glints { burst, period, position: each(0..period) }) {
+      expect kit.driver.take_white() succeeds
+    }
+  }
+
+  expect kit.driver.white is some(white) and 15ms < white.exposure < 18500us
 }
