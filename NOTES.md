@@ -42,6 +42,8 @@
 - A white reference is refused if the search doesn't settle in 32 probes, if its average peaks under
   3/4 of the range, if the lamp's part of it peaks under 1/4, or if the median in the dark is over
   1/3 at the shortest exposure.
+- A tile is only too bright if it's over 92% at the shortest exposure. Up to `spare_frames` saturated
+  frames are skipped there, as in an average.
 - The dark reading nearest in temperature is used, with no interpolation. If none suits, one is taken
   after the lamp goes out, and the measurement is refused if the temperature has moved too far by then.
 - A full table drops its oldest reading. A new white reference starts the table afresh, with its own

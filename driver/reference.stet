@@ -78,7 +78,8 @@ pub fn take_white(hardware: Hardware, settings: Settings, guess: Exposure) -> (W
 
   var map = survey.map_hot_pixels(hardware)
   lit = lighting.lit(hardware.warmup, () => {
-    capture.average(hardware, settings, map, search.find_exposure(hardware, map, guess))
+    exposure = search.find_exposure(hardware, settings, map, guess)
+    capture.average(hardware, settings, map, exposure)
   })
 
   // The search saw at least 80% of the range, so the tile has slipped since then.

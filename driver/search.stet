@@ -1,10 +1,11 @@
 // Searches for an exposure at which the white tile nearly fills the range.
 
-import ../instrument { Exposure, Fault, Hardware }
+import ../instrument { Exposure, Fault, Hardware, Instrument }
 import ./capture
 import ./faults { has_faulted }
 import ./pixels { Pixel }
 import ./refusal { Refusal }
+import ./settings { Settings }
 
 // The room above the band is for noise, and for dark current to grow before the next search.
 const lowest_percent = 80
@@ -31,8 +32,27 @@ fn next_exposure(hardware: Hardware, exposure: Exposure, peak: u16) -> Exposure 
   wanted.clamp(hardware.shortest_exposure, hardware.longest_exposure)
 }
 
+// Returns the peak of a frame at this exposure. If it's saturated, up to `spares` more are tried.
+fn probe(hardware: Hardware, map: [Pixel], exposure: Exposure, spares: Int) -> u16 {
+  require map.size == hardware.pixels
+
+  var frame = List.filled(hardware.pixels, u16(0))
+  capture.single(exposure, edit frame)
+  for _ in 0..spares {
+    if pixels.peak(frame, map) < hardware.saturation { break }
+    Instrument.read_frame(edit frame)
+  }
+
+  pixels.peak(frame, map)
+}
+
 // Probes with single frames, starting from a guess. The lamp has to be lit.
-pub fn find_exposure(hardware: Hardware, map: [Pixel], guess: Exposure) -> Exposure {
+pub fn find_exposure(
+  hardware: Hardware,
+  settings: Settings,
+  map: [Pixel],
+  guess: Exposure,
+) -> Exposure {
   require map.size == hardware.pixels
   claim (fails Fault) == has_faulted()
   claim if succeeds and capture.is_allowed(guess, hardware) { capture.is_allowed(result, hardware) }
@@ -40,17 +60,23 @@ pub fn find_exposure(hardware: Hardware, map: [Pixel], guess: Exposure) -> Expos
   // The brightest working pixel of the last probe, at that exposure, filled 80% to 92% of the
   // range.
   claim if succeeds {
-    last capture.single(exposure, frame) returned _
+    last Instrument.set_exposure(exposure) returned _
       and exposure == result
+      and last Instrument.read_frame(frame) returned _
       and frame.size == map.size
       and 80 * hardware.saturation <= 100 * pixels.peak(frame, map) <= 92 * hardware.saturation
   }
 
-  var frame = List.filled(hardware.pixels, u16(0)), exposure = guess
+  var exposure = guess, saturated_probes = 0
   for _ in 0..max_probes {
-    capture.single(exposure, edit frame)
-    peak = pixels.peak(frame, map)
+    // Saturation may be a glint. At first it's believed, which saves lamp time, and each time that
+    // it comes back it has to last longer. At the shortest exposure it would end the search, so
+    // there it has to outlast the spares of an average.
+    is_shortest = exposure == hardware.shortest_exposure
+    spares = if is_shortest { settings.spare_frames } else { saturated_probes }
+    peak = probe(hardware, map, exposure, spares)
     if nearly_fills(peak, hardware.saturation) { return exposure }
+    if peak >= hardware.saturation { saturated_probes += 1 }
 
     next = next_exposure(hardware, exposure, peak)
     if next == exposure {
