@@ -58,3 +58,11 @@ test "nor do any bursts of glints that an average has the spare frames for" {
 
   expect kit.driver.white is some(white) and 15ms < white.exposure < 18500us
 }
+
+test "a pixel that's stuck partway up doesn't keep a tile from being read on a hot day" {
+  var kit = Rig.new()
+  kit.bench.sensor_temperature = 43_500
+  kit.bench.brightness = 0.2
+  kit.bench.defects[9] = :stuck(43_000)
+  expect kit.take_white() succeeds
+}
