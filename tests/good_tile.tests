@@ -3,7 +3,7 @@
 import spectrometer { Settings }
 import spectrometer/instrument { Hardware, Instrument, Shutter }
 import spectrometer/simulator
-import ./rig { Rig }
+import ./rig { Rig, gaps }
 
 test "a glint in every sixth frame doesn't keep a tile from being read, wherever it falls" {
   var kit = Rig.new(), frame = List.filled(256, u16(0))
@@ -65,4 +65,22 @@ test "a pixel that's stuck partway up doesn't keep a tile from being read on a h
   kit.bench.brightness = 0.2
   kit.bench.defects[9] = :stuck(43_000)
   expect kit.take_white() succeeds
+}
+
+test "at any level and temperature, a stuck pixel costs just its own point and a few frames" {
+  hardware = Hardware { ..simulator.hardware, pixels: 20, shortest_exposure: each(1us, 20us) }
+  var start = Rig.new(Settings { frames: 2 }, hardware)
+  start.bench.sensor_temperature = i32(1000 * each(10..=60))
+  start.bench.brightness = each(0.2, 1.0)
+  var healthy = copy start
+  healthy.take_white()
+  exposure = healthy.driver.white?.exposure else panic("there's a white reference")
+
+  for level in 0..=65_000 by 2500 {
+    var kit = copy start
+    kit.bench.defects[3] = :stuck(u16(level))
+    expect kit.take_white() succeeds
+    expect kit.bench.lamp_time <= healthy.bench.lamp_time + 3 * exposure
+    expect gaps(kit.measure_root()) == [3]
+  }
 }
