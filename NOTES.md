@@ -34,8 +34,8 @@
 - Roots are read at the tile's exposure, so one that's much brighter than the tile is refused.
 - Pixels are mapped afresh at each white reference, and only then. Until the next, one that sticks at
   saturation stops measurements, and one that fails in another way gives a wrong point.
-- A hot pixel reads over twice the median in the dark, plus 1/64 of the range. Finding them takes
-  about four of the longest exposures, with the lamp off.
+- A hot pixel reads over twice the median in the dark, plus 1/64 of the range, in a long exposure or
+  in the shortest. Finding them takes about four of the longest exposures, with the lamp off.
 - A dead pixel sees under half the light of most of its neighbors, four on each side.
 - A pixel that gets under 1/64 of the range from the tile has no number. Gaps aren't filled in, and
   reflectance isn't clamped.

@@ -39,7 +39,7 @@ pub spec fn is_allowed(exposure: Duration, hardware: Hardware) -> Bool {
 
 // Sets the exposure and drops the leftover frame. That's done even if the exposure is the same as
 // before, since the lamp, the shutter or the sample may have changed, or a command may have failed.
-pub fn begin(exposure: Exposure, edit scratch: [u16]) {
+fn begin(exposure: Exposure, edit scratch: [u16]) {
   Instrument.set_exposure(exposure)
   Instrument.read_frame(edit scratch)
 }

@@ -9,6 +9,7 @@ import ./pixels { Pixel }
 import ./refusal { Refusal }
 
 // Leaks show best in a long exposure, so this uses the longest that leaves them room to stand out.
+// Dark current can hide a stuck pixel there, so it uses the shortest too.
 pub fn map_hot_pixels(hardware: Hardware) -> List<Pixel> {
   claim if succeeds { result.size == hardware.pixels }
   claim (fails Fault) == has_faulted()
@@ -23,12 +24,24 @@ pub fn map_hot_pixels(hardware: Hardware) -> List<Pixel> {
     exposure = max(exposure / 4, hardware.shortest_exposure)
   }
 
-  // Each pixel is judged by the lower of two frames, so that one cosmic ray doesn't condemn it.
-  var lowest = copy frame
-  Instrument.read_frame(edit frame)
-  for i, count in frame { lowest[i] = min(lowest[i], count) }
+  var map = confirm_hot(frame, hardware.saturation)
 
-  // The long leftover frame is waited out here, where it costs no lamp time.
-  capture.begin(hardware.shortest_exposure, edit frame)
-  pixels.map_hot(lowest, hardware.saturation)
+  // This comes last, so that the long leftover frame costs no lamp time.
+  capture.single(hardware.shortest_exposure, edit frame)
+  for i, pixel in confirm_hot(frame, hardware.saturation) {
+    if pixel is :hot { map[i] = :hot }
+  }
+
+  map
+}
+
+// Reads a second frame and judges each pixel by its lower count, so that one cosmic ray doesn't
+// condemn it.
+fn confirm_hot(first: [u16], saturation: u16) -> List<Pixel> {
+  require first.size > 0
+
+  var lowest = List.filled(first.size, u16(0))
+  Instrument.read_frame(edit lowest)
+  for i, count in first { lowest[i] = min(lowest[i], count) }
+  pixels.map_hot(lowest, saturation)
 }

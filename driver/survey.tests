@@ -32,6 +32,6 @@ CosmicRay is Instrument {
 }
 
 test "one cosmic ray doesn't make a pixel hot" {
-  frames_until = each(0..4)
+  frames_until = each(0..6)
   with Instrument = (CosmicRay { frames_until }) { expect hot_pixels().is_empty() }
 }
