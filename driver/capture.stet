@@ -37,6 +37,13 @@ pub spec fn is_allowed(exposure: Duration, hardware: Hardware) -> Bool {
   hardware.shortest_exposure <= exposure <= hardware.longest_exposure
 }
 
+// That's the exposure that was set last, and the latest frame is at least the second since then.
+pub spec fn is_exposed_for(exposure: Duration) -> Bool {
+  last Instrument.set_exposure(latest) returned _
+    and latest == exposure
+    and after Instrument.set_exposure(_) returned _ { Instrument.read_frame.calls.size >= 2 }
+}
+
 // Sets the exposure and drops the leftover frame. That's done even if the exposure is the same as
 // before, since the lamp, the shutter or the sample may have changed, or a command may have failed.
 fn begin(exposure: Exposure, edit scratch: [u16]) {
@@ -63,15 +70,12 @@ pub fn average(
   claim never uses Instrument.set_lamp
   claim never uses Instrument.set_shutter
 
-  // A frame that's offered is the latest, and at least the second since the exposure was set.
+  // A frame that's offered is the latest, and has the exposure that was asked for.
   claim before Accumulator.offer(_, offered, _, _) {
     last Instrument.read_frame(latest) returned _ and latest == offered
   }
 
-  claim before Accumulator.offer(_, _, _, _) {
-    last Instrument.set_exposure(exposure) returned _
-      and after Instrument.set_exposure(_) returned _ { Instrument.read_frame.calls.size >= 2 }
-  }
+  claim before Accumulator.offer(_, _, _, _) { is_exposed_for(exposure) }
 
   // It's tested for saturation by the caller's map and the sensor's own limit.
   claim before Accumulator.offer(_, _, used_map, limit) {

@@ -60,8 +60,7 @@ pub fn find_exposure(
   // The brightest working pixel of the last probe, at that exposure, filled 80% to 92% of the
   // range.
   claim if succeeds {
-    last Instrument.set_exposure(exposure) returned _
-      and exposure == result
+    capture.is_exposed_for(result)
       and last Instrument.read_frame(frame) returned _
       and frame.size == map.size
       and 80 * hardware.saturation <= 100 * pixels.peak(frame, map) <= 92 * hardware.saturation
