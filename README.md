@@ -100,7 +100,8 @@ These hold whatever counts, times, temperatures and faults the instrument report
 - Every `take_white` and `measure` leaves the lamp told to go out and the shutter told to close,
   twice if the first try failed. One that reports no `Fault` ends with both done.
 - A call reports a `Fault` exactly if one of the instrument's operations failed.
-- No frame is read with the lamp on until the driver has paused for the whole warmup.
+- No frame is read with the lamp on until the driver has paused for the whole warmup. That's a
+  call's only pause.
 - Every exposure is within the limits in `Hardware`.
 
 ### Where the proofs stop

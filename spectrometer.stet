@@ -72,6 +72,7 @@ pub fn Driver.take_white(edit self) fails Fault | Refusal uses Instrument {
   claim lighting.is_put_out()
   claim fails Fault or lighting.is_dark()
   claim before Instrument.read_frame(_) { lighting.is_steady(old @hardware.warmup) }
+  claim before Instrument.pause(wait) { lighting.is_only_warmup(wait, old @hardware.warmup) }
 
   // Every average is made by `capture.average`, whose claims keep bad frames out.
   claim before capture.average(hardware, settings, _, _) {
@@ -169,6 +170,7 @@ pub fn Driver.measure(edit self) -> Curve fails Fault | Refusal uses Instrument 
   claim lighting.is_put_out()
   claim fails Fault or lighting.is_dark()
   claim before Instrument.read_frame(_) { lighting.is_steady(old @hardware.warmup) }
+  claim before Instrument.pause(wait) { lighting.is_only_warmup(wait, old @hardware.warmup) }
 
   // Frames are taken at the reference's exposure, and judged by its map.
   claim before capture.average(hardware, settings, map, exposure) {

@@ -15,6 +15,11 @@ pub spec fn is_steady(warmup: Duration) -> Bool {
       and after Instrument.set_lamp(_) returned _ { Instrument.pause(warmup) returned _ })
 }
 
+// A call pauses just once, and no longer than the lamp needs.
+pub spec fn is_only_warmup(wait: Duration, warmup: Duration) -> Bool {
+  wait == warmup and Instrument.pause never called
+}
+
 pub spec fn is_shining() -> Bool {
   last Instrument.set_lamp(lamp) returned _
     and lamp is :on
