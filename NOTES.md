@@ -7,7 +7,19 @@
   so they don't correct for daylight that leaks in around a sample.
 - Is warmup a fixed time? We assume so, and wait for all of it whenever the lamp is lit.
 - How accurate must a curve be? We don't refuse one for heat or a dim lamp, though a reused dark
-  reading can then put it points out (README.md). Should `max_dark_drift` tighten by itself there?
+  reading can then put it 12 points out (README.md). Should `max_dark_drift` tighten by itself there?
+- Should a root that gives almost no light be refused? If the lamp blows after a reference, roots get
+  curves of about zero until it expires, even after a `take_white` was refused as too dim. That
+  refusal could also drop the old reference.
+- Should an average skip a spike that doesn't saturate? It skips only what SPEC.md names. One count of
+  60,000 put a point 5 points out from a tile's frame, and 18 from a dark one, for each root that
+  used that reading.
+- Should pixels be checked between references? One that sticks at 9,000 gives a point that's 10
+  points out until the next. A dark frame with each root could show that.
+- Is the rule for dead pixels good enough? It misses five in a row, or three at an end, so weak ones
+  there give noisy points. On a row of 4 to 15 pixels, it takes healthy end pixels for dead.
+- Should `take_white` refuse a reference that can't last for one root? With 20,000 `frames` it burns
+  the lamp for over 5 minutes and succeeds, and every root is then refused as `too_old`.
 
 ## Rules that must always hold
 1. A frame with a saturated working pixel never enters an average.
@@ -18,7 +30,7 @@
    white reference is already stale.
 5. No light is measured before the lamp has warmed up.
 6. The dark reading that is subtracted was taken with the lamp off and the shutter closed, at the
-   same exposure and nearly the same temperature.
+   same exposure and nearly the same temperature, and no earlier than the white reference.
 7. A pixel that is mapped as faulty never puts a number in a curve.
 8. No exposure is outside the data sheet's limits.
 

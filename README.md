@@ -51,7 +51,8 @@ Pass `Settings` to `Driver.new` to change these. Temperatures are in thousandths
 | `max_white_drift` | 2000 | How far in temperature a white reference may be from its use |
 
 For a real instrument, provide the `Instrument` port and fill in a `Hardware` from its data sheet
-(instrument.stet). Turning pixels into wavelengths is left to its calibration.
+(instrument.stet). Its operations have to block and can't wait, so `pause` calls `Timer.block_core`
+and not `Timer.sleep`. Turning pixels into wavelengths is left to its calibration.
 
 ## What it costs
 A root takes one warmup and 17 frames of lamp time, which is 1.8 s on the simulator. Dark readings
@@ -62,20 +63,22 @@ take none. With 3,648 pixels, the driver's own work was about 25 µs a root on a
 On the simulator, with its usual noise and the default settings, a curve is within half a percentage
 point of the truth **up to 40 °C at a `brightness` of 1 or more.** That limit is 7 °C lower for each
 halving of the brightness. It takes a temperature that's steady during each call, and doesn't cover
-a pixel whose defect is too slight or too new to be mapped.
+a faulty pixel that isn't mapped, or a glint too weak to saturate (NOTES.md).
 
 Beyond the limit, the error can be larger, and the driver doesn't refuse. A dark reading that's
 reused 0.25 °C away misses 2.5% of the dark current, which matters more as heat raises that current
 or a dim lamp lengthens the exposure. That costs about 0.65 points at 55 °C, and 2.2 points at 45 °C
 with a `brightness` of 0.1. A `max_dark_drift` of 10 brings both under half a point, at the cost of
-more dark readings, and of a refusal if the temperature moves that far during a call.
+more dark readings, and of a refusal if the temperature moves that far during a call. With the
+default, 55 °C and a `brightness` of 0.05 together cost 12 points.
 
 ## What's proved
 These hold whatever counts, times, temperatures and faults the instrument reports.
 
 **Averages**
 - A frame enters an average only if no pixel that's mapped as working is saturated in it.
-- The first frame after the exposure is set never enters an average.
+- Every frame in an average has that average's exposure. The first one after the exposure is set
+  never enters it.
 - An average is of exactly `frames` frames, rounded to the nearest 256th of a count. It's refused
   only when more than `spare_frames` were saturated.
 
@@ -106,8 +109,8 @@ These hold whatever counts, times, temperatures and faults the instrument report
 
 ### Where the proofs stop
 - They're about the commands that the driver gives and the answers that it gets. They can't tell if
-  a shutter really closed, the thermometer is right, the sensor runs just one frame ahead, or the
-  tile is on the window.
+  the lamp really lit, the shutter really closed, the thermometer is right, the sensor runs just one
+  frame ahead, or the tile is on the window.
 - A lamp that fails both its commands stays on until a later `take_white` or `measure` gets through.
 - They take the map of pixels as it is, and don't say that it's right.
 - They don't show that a call ends, or that it never panics. After a panic, the lamp may be on.
@@ -115,7 +118,9 @@ These hold whatever counts, times, temperatures and faults the instrument report
 ## What's only tested
 These are tested on the simulator, and nothing has been tried on real hardware.
 - A curve is as accurate as "How accurate it is" says.
-- The right pixels are mapped as faulty, the search settles, and a good tile isn't refused.
+- Pixels are mapped as faulty by the rules in NOTES.md.
+- The search settles and a good tile isn't refused, even with glints or a stuck pixel.
+- How much lamp time a call takes.
 - Which dark readings are kept and which one is reused, and the reason given for a stale reference.
 - If any one operation faults, the call ends with the lamp off and the shutter closed, even around a
   refusal. After such a fault in a good measurement, the next try works.

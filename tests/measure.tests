@@ -46,6 +46,13 @@ test "other widths and bit depths work too" {
   expect kit.worst_error(curve) < 50.0
 }
 
+test "a healthy sensor has no gaps, unless its row is so short that the lamp's slope looks dead" {
+  pixels = each(15..=64)
+  var kit = Rig.new(hardware: Hardware { ..simulator.hardware, pixels })
+  kit.take_white()
+  expect gaps(kit.measure_root()) == if pixels == 15 { [0] } else { List<Int>() }
+}
+
 test "a root costs one warmup and 17 frames of lamp time, even if it needs a dark reading" {
   var kit = Rig.new()
   kit.take_white()
