@@ -203,6 +203,9 @@ pub fn Driver.measure(edit self) -> Curve fails Fault | Refusal uses Instrument 
     }
   }
 
+  // Whatever took the light away, darkness never passes for a root.
+  claim if succeeds { not curve.is_mostly_dark(result.reflectance) }
+
   // A faulty pixel gets no number.
   claim if succeeds {
     @white is some(white)

@@ -39,6 +39,12 @@ spec fn is_nearest(point: Int, root: Int, white: Int) -> Bool {
   -white <= 2 * (point * white - 10_000 * root) <= white
 }
 
+// More of its numbers are under 2% of the tile than aren't.
+pub spec fn is_mostly_dark(points: [Int?]) -> Bool {
+  points.count(point => point is some(number) and number < 200)
+    > points.count(point => point is some(number) and number >= 200)
+}
+
 pub fn reflectance(root: [i32], white: [i32], map: [Pixel], usable: Int) -> List<Int?> {
   require root.size == map.size, white.size == map.size, usable > 0
 
