@@ -8,9 +8,6 @@
 - Is warmup a fixed time? We assume so, and wait for all of it whenever the lamp is lit.
 - How accurate must a curve be? We don't refuse one for heat or a dim lamp, though a reused dark
   reading can then put it 12 points out (README.md). Should `max_dark_drift` tighten by itself there?
-- Should a root that gives almost no light be refused? If the lamp blows after a reference, roots get
-  curves of about zero until it expires, even after a `take_white` was refused as too dim. That
-  refusal could also drop the old reference.
 - Should an average skip a spike that doesn't saturate? It skips only what SPEC.md names. One count of
   60,000 put a point 5 points out from a tile's frame, and 18 from a dark one, for each root that
   used that reading.
@@ -42,7 +39,7 @@
   if that try works, and in place of any `Refusal`.
 - `take_white` and `measure` begin by putting the light out, in case an earlier call left it on.
   `white_need` gives no commands.
-- A failed `take_white` keeps the old reference.
+- A failed `take_white` keeps the old reference, and so does a root that's refused as too dark.
 - Roots are read at the tile's exposure, so one that's much brighter than the tile is refused.
 - Pixels are mapped afresh at each white reference, and only then. Until the next, one that sticks at
   saturation stops measurements, and one that fails in another way gives a wrong point.

@@ -39,6 +39,10 @@ That prints 80%, 52% and 24%. `stet run demo/main.stet` draws a morning's curves
 A call fails with a `Fault` from the instrument, or with a `Refusal` (driver/refusal.stet), which
 prints as advice for the operator. The driver can be used again after either.
 
+A root is refused as `root_too_dark` if more than half of its numbers would be under 200, which is 2%
+of the tile. Check the lamp, and that a root covers the window. **Take a new white reference after
+changing the lamp,** since the driver keeps the old one and can't tell that the lamp is another.
+
 Pass `Settings` to `Driver.new` to change these. Temperatures are in thousandths of a degree.
 
 | Setting | Default | Meaning |
@@ -88,9 +92,11 @@ These hold whatever counts, times, temperatures and faults the instrument report
   got 1/64 of the range from the tile. The curve has the root's temperature and the tile's exposure.
 - A root gets a curve only if the white reference was within its limits of age and temperature, both
   before the lamp was lit and after the root's last frame.
-- A root is refused only if it needs a fresh reference, an average ran out of spare frames, or a new
-  dark reading was too far off in temperature. `white_need` returns none exactly if the reference is
-  fresh and will last through the warmup and `frames` exposures, and only then is the lamp lit.
+- No curve has more than half of its numbers under 200.
+- A root is refused only if its curve would, it needs a fresh reference, an average ran out of spare
+  frames, or a new dark reading was too far off in temperature.
+- `white_need` returns none exactly if the reference is fresh and will last through the warmup and
+  `frames` exposures, and only then is the lamp lit.
 
 **Dark readings**
 - They're taken with the lamp off and the shutter closed, and the tile and roots with the lamp on

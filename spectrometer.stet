@@ -143,12 +143,14 @@ pub fn Driver.measure(edit self) -> Curve fails Fault | Refusal uses Instrument 
   claim (fails Fault) == has_faulted()
   claim before Instrument.set_exposure(exposure) { capture.is_allowed(exposure, old @hardware) }
 
-  // A root is only refused for its reference, for saturation, or for want of a dark reading.
+  // A root is only refused for its reference, for saturation, or for want of a dark reading or of
+  // light.
   claim if fails Refusal(_) {
     last Driver.white_need returned some(_)
       or (capture.average.calls.size == 1 and not (old self).white_is_fresh())
       or capture.average failed :saturated
       or darks.take_for failed :unsteady_temperature
+      or (last curve.reflectance returned points and curve.is_mostly_dark(points))
   }
 
   // A dark reading is only taken if none in the table will do.
@@ -228,9 +230,8 @@ pub fn Driver.measure(edit self) -> Curve fails Fault | Refusal uses Instrument 
 
   light = @dark_table.correct(lit, @hardware, @settings, white.map)
   usable = reference.usable_light(@hardware)
-  Curve {
-    reflectance: curve.reflectance(light, white.light, white.map, usable),
-    exposure: lit.exposure,
-    temperature: lit.temperature,
-  }
+  reflectance = curve.reflectance(light, white.light, white.map, usable)
+  if curve.is_too_dark(reflectance) { fail Refusal.root_too_dark }
+
+  Curve { reflectance, exposure: lit.exposure, temperature: lit.temperature }
 }

@@ -53,6 +53,21 @@ pub fn reflectance(root: [i32], white: [i32], map: [Pixel], usable: Int) -> List
   })
 }
 
+// A root reflects far more than this, which is 2% of the tile.
+const least_reflectance = 200
+
+pub fn is_too_dark(points: [Int?]) -> Bool {
+  claim result == is_mostly_dark(points)
+
+  var dark = 0, bright = 0
+  for point in points {
+    number = point else continue
+    if number < least_reflectance { dark += 1 } else { bright += 1 }
+  }
+
+  dark > bright
+}
+
 // In ten-thousandths, rounded to the nearest.
 fn ratio(root: i32, white: i32) -> Int {
   require white > 0

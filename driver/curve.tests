@@ -10,3 +10,11 @@ test "a faulty or faintly lit pixel has no reflectance" {
   map = [Pixel.working, :working, :working, :hot, :dead]
   expect reflectance([5; 5], [10, 9, 0, 10, 10], map, 10) == [some(5000), none, none, none, none]
 }
+
+test is_too_dark {
+  [some(199), some(-5), some(200)] => true
+  [some(199), some(200)]           => false
+  [some(199), none, none]          => true
+  [some(200), none, none]          => false
+  [none]                           => false
+}

@@ -10,6 +10,7 @@ pub type Refusal =
   | unsteady_light
   | not_dark
   | unsteady_temperature
+  | root_too_dark
 
 Refusal is Shown {
   fn text(self) -> LogLine {
@@ -23,6 +24,8 @@ Refusal is Shown {
       :unsteady_light => "the light kept changing: hold the white tile still"
       :not_dark => "the sensor isn't dark: check the shutter, and let the instrument cool"
       :unsteady_temperature => "the temperature is changing too fast: let the instrument settle"
+      :root_too_dark =>
+        "almost no light came back: check the lamp, and that a root covers the window"
     }
   }
 }

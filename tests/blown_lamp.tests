@@ -1,16 +1,31 @@
 import spectrometer { Refusal }
+import spectrometer/instrument { Instrument }
 import ./rig { Rig, gaps }
 
 test "a blown lamp gives no curve, and the reference is still good once it shines again" {
   var kit = Rig.new()
   kit.take_white()
   kit.bench.brightness = 0.0
-  expect kit.measure_root() fails Refusal
+  expect kit.measure_root() fails Refusal.root_too_dark
   expect kit.is_dark()
   expect kit.take_white() fails Refusal.too_dim
-  expect kit.measure_root() fails Refusal
+  expect kit.measure_root() fails Refusal.root_too_dark
 
   kit.bench.brightness = 1.0
   curve = kit.measure_root()
   expect gaps(curve).is_empty() and kit.worst_error(curve) < 50.0
 }
+
+test "a sample that reflects 1% is refused, and one that reflects 3% is measured" {
+  var kit = Rig.new()
+  kit.take_white()
+  kit.bench.place(_ => 0.01)
+  with Instrument = edit kit.bench { expect kit.driver.measure() fails Refusal.root_too_dark }
+  expect kit.is_dark()
+
+  kit.bench.place(_ => 0.03)
+  curve = with Instrument = edit kit.bench { kit.driver.measure() }
+  expect curve.reflectance.count(point => point is some(number) and 250 <= number <= 350) == 256
+}
+
+expect "{Refusal.root_too_dark}".contains("check the lamp, and that a root covers the window")
