@@ -1,6 +1,8 @@
 // A pixel that sticks after the white reference, and so isn't in its map.
 
-import spectrometer { Refusal }
+import spectrometer { Refusal, Settings }
+import spectrometer/instrument { Hardware, Instrument }
+import spectrometer/simulator
 import ./rig { Rig, gaps }
 
 test "a pixel that sticks has no number from the first root on, and costs no lamp time" {
@@ -39,4 +41,71 @@ test "once it recovers, a dark reading from when it was stuck doesn't give it a 
   kit.bench.defects.clear()
   curve = kit.measure_root()
   expect gaps(curve).all(pixel => pixel == 25) and kit.worst_error(curve) < 50.0
+}
+
+type Position = Int where 0 <= it < 40
+type Level = u16 where it < 65_000
+type Warmer = Int where -2000 <= it <= 2000
+type Event = stick(Position, Level) | recover | move_to(Warmer)
+type Events = List<Event> where it.size <= 12
+
+test "whenever pixels stick and recover, no number is wrong and only they lack one" (
+  events: Events,
+) {
+  var kit =
+    Rig.new(Settings { frames: 2, dark_readings: 3 }, Hardware { ..simulator.hardware, pixels: 40 })
+  start = each(i32(10_000), 25_000, 38_000)
+  kit.bench.sensor_temperature = start
+  kit.bench.noise = 0.0
+  kit.take_white()
+  var dark_levels = List.filled(40, u16(0))
+  with Instrument = edit kit.bench { Instrument.read_frame(edit dark_levels) }
+
+  var ever_stuck = Set<Int>()
+  for event in events {
+    match event {
+      :stick(pixel, level) => {
+        // README.md says that a pixel may be missed if it sticks this near its own dark level.
+        dark = Int(dark_levels[pixel])
+        if (level - dark).abs() <= 65_000 / 64 + dark / 3 { continue }
+        kit.bench.defects[pixel] = :stuck(level)
+        ever_stuck.add(pixel)
+      }
+      :recover => kit.bench.defects.clear()
+      :move_to(warmer) => kit.bench.sensor_temperature = i32(start + warmer)
+    }
+
+    curve = kit.measure_root()
+    expect kit.bench.defects.all((pixel, _) => curve.reflectance[pixel] is none)
+    expect gaps(curve).all(pixel => ever_stuck.has(pixel))
+    expect kit.worst_error(curve) < 50.0
+  }
+}
+
+test "a healthy pixel keeps its number, however far the settings let the temperature go" {
+  settings = Settings {
+    frames: 2,
+    max_white_drift: 60_000,
+    max_dark_drift: each(0, 250, Int.max_value()),
+  }
+
+  var kit = Rig.new(settings, Hardware { ..simulator.hardware, pixels: 40 })
+  (brightness, coolest, warmest) = each((1.0, -5, 55), (0.05, 10, 40), (0.05, 53, 55))
+  kit.bench.brightness = brightness
+  kit.bench.sensor_temperature = i32(1000 * each(coolest, warmest))
+  kit.take_white()
+  for temperature in 1000 * coolest..=1000 * warmest by 250 {
+    kit.bench.sensor_temperature = i32(temperature)
+    expect gaps(kit.measure_root()).is_empty()
+  }
+}
+
+test "and however fast they let it change, where dark current is at its highest" {
+  (per_frame, max_dark_drift) = each((14, 250), (50, 1000))
+  var kit = Rig.new(Settings { max_dark_drift, max_white_drift: 5000 })
+  kit.bench.brightness = 0.05
+  kit.bench.sensor_temperature = 53_000
+  kit.bench.warming_per_frame = i32(per_frame * each(1, -1))
+  kit.take_white()
+  expect gaps(kit.measure_root()).is_empty()
 }
