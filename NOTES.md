@@ -1,6 +1,8 @@
 # Notes
 
 ## Open questions
+- Should a curve with no numbers at all be refused? That takes every pixel looking stuck at once. We
+  return it, since none of its numbers is under 200, and it can't pass for a good one.
 - SPEC.md gives no numbers. How old may a white reference be, and how far off in temperature? The
   defaults are 10 minutes and 2 °C. They are settings, and need checking on a real instrument.
 - Does the root cover the window? We assume so. Dark readings are taken behind the closed shutter,
@@ -11,8 +13,6 @@
 - Should an average skip a spike that doesn't saturate? It skips only what SPEC.md names. One count of
   60,000 put a point 5 points out from a tile's frame, and 18 from a dark one, for each root that
   used that reading.
-- Should pixels be checked between references? One that sticks at 9,000 gives a point that's 10
-  points out until the next. A dark frame with each root could show that.
 - Is the rule for dead pixels good enough? It misses five in a row, or three at an end, so weak ones
   there give noisy points. On a row of 4 to 15 pixels, it takes healthy end pixels for dead.
 - Should `take_white` refuse a reference that can't last for one root? With 20,000 `frames` it burns
@@ -42,7 +42,9 @@
 - A failed `take_white` keeps the old reference, and so does a root that's refused as too dark.
 - Roots are read at the tile's exposure, so one that's much brighter than the tile is refused.
 - Pixels are mapped afresh at each white reference, and only then. Until the next, one that sticks at
-  saturation stops measurements, and one that fails in another way gives a wrong point.
+  saturation stops measurements.
+- A pixel that's found stuck for a root isn't put in the map. Once it recovers it has a number again,
+  unless the root uses a dark reading from when it was stuck.
 - A hot pixel reads over twice the median in the dark, plus 1/64 of the range, in a long exposure or
   in the shortest. Finding them takes about four of the longest exposures, with the lamp off.
 - A dead pixel sees under half the light of most of its neighbors, four on each side.

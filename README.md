@@ -60,7 +60,8 @@ and not `Timer.sleep`. Turning pixels into wavelengths is left to its calibratio
 
 ## What it costs
 A root takes one warmup and 17 frames of lamp time, which is 1.8 s on the simulator. Dark readings
-take none. With 3,648 pixels, the driver's own work was about 25 µs a root on an x86-64 server
+take none, and nor do the three frames that look for stuck pixels.
+With 3,648 pixels, the driver's own work was about 25 µs a root on an x86-64 server
 (bench/main.stet).
 
 ## How accurate it is
@@ -76,6 +77,20 @@ with a `brightness` of 0.1. A `max_dark_drift` of 10 brings both under half a po
 more dark readings, and of a refusal if the temperature moves that far during a call. With the
 default, 55 °C and a `brightness` of 0.05 together cost 12 points.
 
+## Pixels that stick after a reference
+After each root, the driver reads two frames in the dark and takes each pixel's lower count. It
+compares that with the root's dark reading, and that reading with the reference's. **A pixel has no
+number if either differs by over 1/64 of the range more than temperature can explain.** We assume
+that dark current rises with temperature, and doubles no faster than every 7 °C.
+
+- A pixel that sticks near its own dark level may be missed, and give wrong numbers until the next
+  reference. With the default settings, that's within 1/64 of the range plus a third of that level,
+  or about 1,500 counts on the default simulator. A greater `max_white_drift` or `max_dark_drift`
+  can widen it.
+- So may one that only turns weak or leaky, or that's stuck for just part of a call.
+- A spike that moves a whole dark reading that far is taken for a pixel that stuck and recovered.
+- A pixel that sticks at saturation stops measurements until the next reference.
+
 ## What's proved
 These hold whatever counts, times, temperatures and faults the instrument reports.
 
@@ -88,8 +103,11 @@ These hold whatever counts, times, temperatures and faults the instrument report
 
 **Curves**
 - Each number is the root's average less a dark reading, over the tile's average less its own,
-  rounded to the nearest ten-thousandth. A pixel has a number exactly if it's mapped as working and
-  got 1/64 of the range from the tile. The curve has the root's temperature and the tile's exposure.
+  rounded to the nearest ten-thousandth. A pixel has a number exactly if it's mapped as working,
+  got 1/64 of the range from the tile and wasn't found stuck. The curve has the root's temperature
+  and the tile's exposure.
+- Every curve has been checked for stuck pixels, with the lamp off and the shutter closed, and with
+  the dark reading that's subtracted. Which pixels that finds is only tested.
 - A root gets a curve only if the white reference was within its limits of age and temperature, both
   before the lamp was lit and after the root's last frame.
 - No curve has more than half of its numbers under 200.
@@ -125,6 +143,8 @@ These hold whatever counts, times, temperatures and faults the instrument report
 These are tested on the simulator, and nothing has been tried on real hardware.
 - A curve is as accurate as "How accurate it is" says.
 - Pixels are mapped as faulty by the rules in NOTES.md.
+- A pixel that sticks after a reference has no number, within the limits above, and a healthy one
+  keeps its number.
 - The search settles and a good tile isn't refused, even with glints or a stuck pixel.
 - How much lamp time a call takes.
 - Which dark readings are kept and which one is reused, and the reason given for a stale reference.

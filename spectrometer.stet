@@ -12,6 +12,7 @@ import ./driver/pixels
 import ./driver/reference
 import ./driver/refusal
 import ./driver/settings as options
+import ./driver/sticking
 import ./instrument { Fault, Hardware, Instrument }
 
 pub type Curve = curve.Curve
@@ -160,8 +161,8 @@ pub fn Driver.measure(edit self) -> Curve fails Fault | Refusal uses Instrument 
   }
 
   // A curve is only made if the reference was fresh once the root's frames were in.
-  claim if succeeds { DarkTable.correct returned _ }
-  claim before DarkTable.correct(_, lit, _, _, _) {
+  claim if succeeds { DarkTable.choose returned _ }
+  claim before DarkTable.choose(_, lit, _, _, _) {
     last capture.average returned latest and latest == lit and (old self).white_is_fresh()
   }
 
@@ -195,13 +196,20 @@ pub fn Driver.measure(edit self) -> Curve fails Fault | Refusal uses Instrument 
   claim every dark in @dark_table.readings { (old self).is_dark_reading(dark) }
   claim before darks.subtract(_, dark) { (old self).is_dark_reading(dark) }
 
+  // Stuck pixels are looked for in the dark, and in the very reading that's subtracted.
+  claim before sticking.find(_, _, _, _) { lighting.is_dark() }
+  claim before darks.subtract(_, dark) {
+    last sticking.find(checked, _, _, _) returned _ and checked == dark
+  }
+
   // The curve is the root's light over the tile's, once the dark reading is taken out.
   claim before darks.subtract(root, _) { capture.is_average(0, root) }
   claim if succeeds {
     @white is some(white) and any darks.subtract(root, dark) returned _ {
       result.exposure == white.exposure
         and result.temperature == root.temperature
-        and curve.is_made_of(result, root, dark, white, @hardware)
+        and last sticking.find returned stuck
+        and curve.is_made_of(result, root, dark, white, stuck, @hardware)
     }
   }
 
@@ -228,9 +236,12 @@ pub fn Driver.measure(edit self) -> Curve fails Fault | Refusal uses Instrument 
     fail Refusal.needs_white(need)
   }
 
-  light = @dark_table.correct(lit, @hardware, @settings, white.map)
+  at = @dark_table.choose(lit, @hardware, @settings, white.map)
+  dark = @dark_table.readings[at]
+  stuck = sticking.find(dark, white, @hardware, @settings)
+  light = darks.subtract(lit, dark)
   usable = reference.usable_light(@hardware)
-  reflectance = curve.reflectance(light, white.light, white.map, usable)
+  reflectance = curve.reflectance(light, white.light, white.map, stuck, usable)
   if curve.is_too_dark(reflectance) { fail Refusal.root_too_dark }
 
   Curve { reflectance, exposure: lit.exposure, temperature: lit.temperature }

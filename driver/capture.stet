@@ -56,6 +56,15 @@ pub fn single(exposure: Exposure, edit frame: [u16]) {
   Instrument.read_frame(edit frame)
 }
 
+// Reads another frame and returns each pixel's lower count of the two, so that one cosmic ray
+// doesn't condemn a pixel.
+pub fn lower_with_next(first: [u16]) -> List<u16> {
+  var lowest = List.filled(first.size, u16(0))
+  Instrument.read_frame(edit lowest)
+  for i, count in first { lowest[i] = min(lowest[i], count) }
+  lowest
+}
+
 // Averages `settings.frames` frames, reading another in place of each one that's saturated.
 pub fn average(
   hardware: Hardware,

@@ -13,20 +13,25 @@ pub data Curve {
   temperature: Temperature,
 }
 
-// The rule for claims, which is kept apart from the code that applies it. A working pixel that got
-// 1/64 of the range from the tile has the nearest number to its true ratio, and no other has any.
+// The rule for claims, which is kept apart from the code that applies it. A working pixel that
+// hasn't stuck and got 1/64 of the range from the tile has the nearest number to its true ratio,
+// and no other has any.
 pub spec fn is_made_of(
   curve: Curve,
   root: Reading,
   dark: Reading,
   white: White,
+  stuck: [Bool],
   hardware: Hardware,
 ) -> Bool {
   curve.reflectance.size == white.map.size
     and root.mean.size == white.map.size
     and dark.mean.size == white.map.size
+    and stuck.size == white.map.size
     and every i in 0..white.map.size {
-      if white.map[i] is :working and 64 * white.light[i] >= 256 * hardware.saturation {
+      if white.map[i] is :working
+          and not stuck[i]
+          and 64 * white.light[i] >= 256 * hardware.saturation {
         curve.reflectance[i] is some(point)
           and is_nearest(point, root.mean[i] - dark.mean[i], white.light[i])
       } else {
@@ -45,11 +50,18 @@ pub spec fn is_mostly_dark(points: [Int?]) -> Bool {
     > points.count(point => point is some(number) and number >= 200)
 }
 
-pub fn reflectance(root: [i32], white: [i32], map: [Pixel], usable: Int) -> List<Int?> {
-  require root.size == map.size, white.size == map.size, usable > 0
+pub fn reflectance(
+  root: [i32],
+  white: [i32],
+  map: [Pixel],
+  stuck: [Bool],
+  usable: Int,
+) -> List<Int?> {
+  require root.size == map.size, white.size == map.size, stuck.size == map.size, usable > 0
 
   List.filled_by(map.size, i => {
-    if map[i] is :working and white[i] >= usable { some(ratio(root[i], white[i])) } else { none }
+    has_number = map[i] is :working and not stuck[i] and white[i] >= usable
+    if has_number { some(ratio(root[i], white[i])) } else { none }
   })
 }
 

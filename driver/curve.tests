@@ -6,9 +6,11 @@ test ratio {
   16_776_960, 1 => 167_769_600_000
 }
 
-test "a faulty or faintly lit pixel has no reflectance" {
-  map = [Pixel.working, :working, :working, :hot, :dead]
-  expect reflectance([5; 5], [10, 9, 0, 10, 10], map, 10) == [some(5000), none, none, none, none]
+test "a faulty, stuck or faintly lit pixel has no reflectance" {
+  map = [Pixel.working, :working, :working, :hot, :dead, :working]
+  stuck = [false, false, false, false, false, true]
+  expect reflectance([5; 6], [10, 9, 0, 10, 10, 10], map, stuck, 10)
+    == [some(5000), none, none, none, none, none]
 }
 
 test is_too_dark {

@@ -63,19 +63,18 @@ pub fn DarkTable.store(edit self, take dark: Reading, capacity: TableSize) -> Si
   @readings.size - 1
 }
 
-// Takes the dark level out of a lit reading. If nothing in the table suits it, a new dark reading
-// is taken and kept.
-pub fn DarkTable.correct(
+// Returns the position of the reading to subtract from a lit one. If nothing in the table suits it,
+// a new dark reading is taken and kept.
+pub fn DarkTable.choose(
   edit self,
   lit: Reading,
   hardware: Hardware,
   settings: Settings,
   map: [Pixel],
-) -> List<i32> {
-  if @find(lit, settings.max_dark_drift) is some(at) { return subtract(lit, @readings[at]) }
+) -> Size {
+  if @find(lit, settings.max_dark_drift) is some(at) { return at }
 
-  at = @store(take_for(lit, hardware, settings, map), settings.dark_readings)
-  subtract(lit, @readings[at])
+  @store(take_for(lit, hardware, settings, map), settings.dark_readings)
 }
 
 // Takes a new dark reading to go with a lit one.

@@ -13,11 +13,12 @@ import ./survey
 
 pub type White {
   pub readonly light: List<i32>,  // Each pixel's mean less its dark level, in 256ths of a count.
+  pub readonly dark: List<i32>,   // The dark level that was taken out.
   pub readonly map: List<Pixel>,
   pub readonly exposure: Exposure,
   pub readonly temperature: Temperature,
   pub readonly taken_at: Duration,  // Just before its first frame, by the instrument's clock.
-} where light.size == map.size
+} where light.size == map.size and dark.size == map.size
 
 pub fn White.staleness(
   self,
@@ -52,6 +53,7 @@ pub fn take_white(hardware: Hardware, settings: Settings, guess: Exposure) -> (W
     any darks.subtract(lit, dark) returned light {
       light == result.0.light
         and dark == result.1
+        and dark.mean == result.0.dark
         and lit.started == result.0.taken_at
         and lit.temperature == result.0.temperature
         and lit.exposure == result.0.exposure
@@ -94,6 +96,7 @@ pub fn take_white(hardware: Hardware, settings: Settings, guess: Exposure) -> (W
   pixels.mark_dead(edit map, light, usable_light(hardware))
   white = White {
     light,
+    dark: dark.mean,
     map,
     exposure: lit.exposure,
     temperature: lit.temperature,

@@ -24,24 +24,13 @@ pub fn map_hot_pixels(hardware: Hardware) -> List<Pixel> {
     exposure = max(exposure / 4, hardware.shortest_exposure)
   }
 
-  var map = confirm_hot(frame, hardware.saturation)
+  var map = pixels.map_hot(capture.lower_with_next(frame), hardware.saturation)
 
   // This comes last, so that the long leftover frame costs no lamp time.
   capture.single(hardware.shortest_exposure, edit frame)
-  for i, pixel in confirm_hot(frame, hardware.saturation) {
+  for i, pixel in pixels.map_hot(capture.lower_with_next(frame), hardware.saturation) {
     if pixel is :hot { map[i] = :hot }
   }
 
   map
-}
-
-// Reads a second frame and judges each pixel by its lower count, so that one cosmic ray doesn't
-// condemn it.
-fn confirm_hot(first: [u16], saturation: u16) -> List<Pixel> {
-  require first.size > 0
-
-  var lowest = List.filled(first.size, u16(0))
-  Instrument.read_frame(edit lowest)
-  for i, count in first { lowest[i] = min(lowest[i], count) }
-  pixels.map_hot(lowest, saturation)
 }

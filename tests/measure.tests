@@ -77,7 +77,9 @@ test "the tile, a root and its dark reading each get as many frames as the setti
   (clock, lamp_time) = (kit.bench.clock, kit.bench.lamp_time)
   _ = kit.measure_root()
   expect kit.bench.lamp_time - lamp_time == 1500ms + (frames + 1) * exposure
-  expect kit.bench.clock - clock == 1500ms + 2 * (frames + 1) * exposure
+
+  // The check for stuck pixels takes two frames and a leftover.
+  expect kit.bench.clock - clock == 1500ms + (2 * (frames + 1) + 3) * exposure
 }
 
 test "a saturated root is given just as many spare frames as the settings say" {
@@ -91,13 +93,13 @@ test "a saturated root is given just as many spare frames as the settings say" {
   expect kit.bench.lamp_time - before == 1500ms + (spare_frames + 2) * exposure
 }
 
-// Dark readings are the only part of a measurement that's done with the lamp off.
+// With the lamp off, a measurement reads three frames for stuck pixels, and any dark reading.
 fn needs_a_dark(edit kit: Rig, temperature: i32) -> Bool {
   kit.bench.sensor_temperature = temperature
   before = kit.bench.clock - kit.bench.lamp_time
   curve = kit.measure_root()
   expect kit.worst_error(curve) < 50.0
-  kit.bench.clock - kit.bench.lamp_time > before
+  kit.bench.clock - kit.bench.lamp_time > before + 3 * curve.exposure
 }
 
 test "dark current is tracked as the day warms, and old readings are reused as it cools" {

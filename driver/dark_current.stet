@@ -1,0 +1,19 @@
+// Bounds how much dark current can grow as the sensor warms.
+
+// We assume that it never falls with warming, and takes at least 7 °C to double.
+const doubling = 7000
+
+// A growth is a fraction over this.
+pub const no_growth = doubling
+
+// So many take the least step of a mean past any sensor's range, and more would say nothing new.
+const max_doublings = 24
+
+// Returns the most that this much warming can multiply dark current by. Between doublings it
+// follows a straight line, which is above the true curve.
+pub fn growth(warming: i128) -> Int {
+  claim result >= no_growth
+
+  rise = Int(min(max(warming, 0), max_doublings * doubling))
+  (doubling + rise % doubling) << (rise / doubling)
+}

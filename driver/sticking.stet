@@ -1,0 +1,42 @@
+// Finds the pixels that have stuck since the white reference, by what they read in the dark.
+
+import ../instrument { Fault, Hardware, Instrument, Temperature }
+import ./accumulator { steps_per_count }
+import ./capture { Reading }
+import ./dark_current { growth, no_growth }
+import ./faults { has_faulted }
+import ./reference { White }
+import ./settings { Drift, Settings }
+
+// The most that temperature can have multiplied or divided a dark level by, between two readings.
+data Leeway { rise: Int, fall: Int }
+
+// The thermometer is read after a reading's frames, so they may be up to `max_drift` from it.
+fn Leeway.new(earlier: Temperature, later: Temperature, max_drift: Drift) -> Leeway {
+  warming = i128(later) - earlier
+  Leeway { rise: growth(max(warming, 0) + max_drift), fall: growth(max(-warming, 0) + max_drift) }
+}
+
+// Whether a dark level has moved over 1/64 of the range further than temperature can explain.
+fn has_jumped(earlier: i32, later: i32, leeway: Leeway, saturation: u16) -> Bool {
+  margin = Int(saturation) * steps_per_count / 64
+  (later - margin) * no_growth > earlier * leeway.rise
+    or (earlier - margin) * no_growth > later * leeway.fall
+}
+
+// Says for each pixel whether it was stuck in this dark reading, or has stuck since. The light has
+// to be out.
+pub fn find(dark: Reading, white: White, hardware: Hardware, settings: Settings) -> List<Bool> {
+  require dark.mean.size == hardware.pixels, white.dark.size == hardware.pixels
+  claim (fails Fault) == has_faulted()
+
+  var frame = List.filled(hardware.pixels, u16(0))
+  capture.single(white.exposure, edit frame)
+  latest = capture.lower_with_next(frame)
+  until_dark = Leeway.new(white.temperature, dark.temperature, settings.max_dark_drift)
+  since_dark = Leeway.new(dark.temperature, Instrument.temperature(), settings.max_dark_drift)
+  List.filled_by(hardware.pixels, i => {
+    has_jumped(white.dark[i], dark.mean[i], until_dark, hardware.saturation)
+      or has_jumped(dark.mean[i], i32(latest[i]) * steps_per_count, since_dark, hardware.saturation)
+  })
+}
