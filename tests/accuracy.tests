@@ -2,7 +2,7 @@
 
 import spectrometer { Settings }
 import spectrometer/simulator { Simulator }
-import ./rig { Rig }
+import ./rig { Rig, gaps }
 
 // The worst error of a root that's `warmer` than its white reference, in ten-thousandths.
 fn error_at(edit kit: Rig, brightness: F64, degrees: Int, warmer: Int) -> F64 {
@@ -28,4 +28,16 @@ test "beyond that, a reused dark reading costs more, unless `max_dark_drift` is 
   var usual = Rig.new(), strict = Rig.new(Settings { max_dark_drift: 10 })
   expect low < error_at(edit usual, brightness, degrees, 250) < high
   expect error_at(edit strict, brightness, degrees, each(10, 250)) < 50.0
+}
+
+test "heat and a dim lamp together leave a whole curve within one point" {
+  var kit = Rig.new()
+  kit.bench.brightness = 0.05
+  kit.bench.sensor_temperature = 55_000
+  kit.take_white()
+  for temperature in [i32(55_250), 54_750, 53_000] {
+    kit.bench.sensor_temperature = temperature
+    curve = kit.measure_root()
+    expect gaps(curve).is_empty() and kit.worst_error(curve) < 100.0
+  }
 }
