@@ -1,6 +1,7 @@
 // Where README.md's bound of half a percentage point holds, and where it doesn't.
 
 import spectrometer { Settings }
+import spectrometer/instrument { Hardware }
 import spectrometer/simulator { Simulator }
 import ./rig { Rig, gaps }
 
@@ -37,6 +38,22 @@ test "heat and a dim lamp together leave a whole curve within one point" {
   kit.take_white()
   for temperature in [i32(55_250), 54_750, 53_000] {
     kit.bench.sensor_temperature = temperature
+    curve = kit.measure_root()
+    expect gaps(curve).is_empty() and kit.worst_error(curve) < 100.0
+  }
+}
+
+test "a curve is within one point from 10 to 55 °C, however near the last dark reading was" {
+  var kit = Rig.new(hardware: Hardware { ..simulator.hardware, pixels: 40 })
+  kit.bench.brightness = each(0.05, 0.1, 0.3, 1.0, 800.0)
+  start = 1000 * each(10, 25, 35, 45, 50, 55)
+  kit.bench.sensor_temperature = i32(start)
+  kit.take_white()
+
+  // The steps grow, so that both the reference's reading and later ones are tried at each distance.
+  sign = each(1, -1)
+  for step in 0..=20 {
+    kit.bench.sensor_temperature = i32(start + sign * step.pow(3) / 4)
     curve = kit.measure_root()
     expect gaps(curve).is_empty() and kit.worst_error(curve) < 100.0
   }
