@@ -8,8 +8,6 @@
 - Does the root cover the window? We assume so. Dark readings are taken behind the closed shutter,
   so they don't correct for daylight that leaks in around a sample.
 - Is warmup a fixed time? We assume so, and wait for all of it whenever the lamp is lit.
-- How accurate must a curve be? We don't refuse one for heat or a dim lamp, though a reused dark
-  reading can then put it 12 points out (README.md). Should `max_dark_drift` tighten by itself there?
 - Should an average skip a spike that doesn't saturate? It skips only what SPEC.md names. One count of
   60,000 put a point 5 points out from a tile's frame, and 18 from a dark one, for each root that
   used that reading.
@@ -55,7 +53,10 @@
   1/3 at the shortest exposure.
 - A tile is only too bright if it's over 92% at the shortest exposure. Up to `spare_frames` saturated
   frames are skipped there, as in an average.
-- The dark reading nearest in temperature is used, with no interpolation. If none suits, one is taken
-  after the lamp goes out, and the measurement is refused if the temperature has moved too far by then.
+- The dark reading nearest in temperature is used, with no interpolation. If none is within
+  `max_dark_drift`, one is taken after the lamp goes out, and the measurement is refused if the
+  temperature has moved too far by then.
+- An extra dark reading, taken just for accuracy, goes in the table like any other. If it's saturated,
+  or ends further off in temperature than the old one, it's dropped and the old one is used.
 - A full table drops its oldest reading. A new white reference starts the table afresh, with its own
   dark reading, since a pixel may have been faulty in the others without ever being mapped.

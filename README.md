@@ -50,7 +50,7 @@ Pass `Settings` to `Driver.new` to change these. Temperatures are in thousandths
 | `frames` | 16 | Frames in an average, up to 65,536 |
 | `spare_frames` | 8 | Saturated frames that an average may skip before it's refused |
 | `dark_readings` | 16 | Size of the table of dark readings |
-| `max_dark_drift` | 250 | How far in temperature a dark reading may be from its use |
+| `max_dark_drift` | 250 | The outer limit on how far in temperature a dark reading may be from its use |
 | `max_white_age` | 10m | How old a white reference may be |
 | `max_white_drift` | 2000 | How far in temperature a white reference may be from its use |
 
@@ -65,23 +65,24 @@ With 3,648 pixels, the driver's own work was about 25 µs a root on an x86-64 se
 (bench/main.stet).
 
 ## How accurate it is
-On the simulator, with its usual noise and the default settings, a curve is within half a percentage
-point of the truth **up to 40 °C at a `brightness` of 1 or more.** That limit is 7 °C lower for each
-halving of the brightness. It takes a temperature that's steady during each call, and doesn't cover
-a faulty pixel that isn't mapped, or a glint too weak to saturate (NOTES.md).
+On the simulator, with its usual noise and the default settings, a curve is within:
+- **one percentage point of the truth from 10 to 55 °C, at a `brightness` of 0.05 or more.**
+- **half a point up to 40 °C, at a `brightness` of 1 or more.** That limit is 7 °C lower for each
+  halving of the brightness.
 
-Beyond the limit, the error can be larger, and the driver doesn't refuse. A dark reading that's
-reused 0.25 °C away misses 2.5% of the dark current, which matters more as heat raises that current
-or a dim lamp lengthens the exposure. That costs about 0.65 points at 55 °C, and 2.2 points at 45 °C
-with a `brightness` of 0.1. A `max_dark_drift` of 10 brings both under half a point, at the cost of
-more dark readings, and of a refusal if the temperature moves that far during a call. With the
-default, 55 °C and a `brightness` of 0.05 together cost 12 points.
+Both take a temperature that's steady during each call, and don't cover a faulty pixel that's missed,
+or a spike too weak to saturate. Beyond them, the error can be larger, and the driver doesn't refuse.
+
+Heat raises dark current, and a dim lamp lengthens the exposure. So the driver takes a new dark
+reading whenever reusing the nearest could cost over a quarter of a point, even within
+`max_dark_drift`. At 55 °C and a `brightness` of 0.05, that's nearly every root, and takes 3 s with
+the lamp off. **We assume that dark current rises with temperature and doubles no faster than every
+7 °C,** and that the rest of a pixel's dark level is steady.
 
 ## Pixels that stick after a reference
 After each root, the driver reads two frames in the dark and takes each pixel's lower count. It
 compares that with the root's dark reading, and that reading with the reference's. **A pixel has no
-number if either differs by over 1/64 of the range more than temperature can explain.** We assume
-that dark current rises with temperature, and doubles no faster than every 7 °C.
+number if either differs by over 1/64 of the range more than temperature can explain.**
 
 - A pixel that sticks near its own dark level may be missed, and give wrong numbers until the next
   reference. With the default settings, that's within 1/64 of the range plus a third of that level,
@@ -119,8 +120,12 @@ These hold whatever counts, times, temperatures and faults the instrument report
 **Dark readings**
 - They're taken with the lamp off and the shutter closed, and the tile and roots with the lamp on
   and the shutter open.
-- The one that's subtracted has the same exposure, and is within `max_dark_drift`. A root gets a new
-  one only if none in the table will do. The table never has more than `dark_readings`.
+- The one that's subtracted has the same exposure, and is within `max_dark_drift`. The table never
+  has more than `dark_readings`.
+- A new one is tried for a curve exactly if none in the table is within both `max_dark_drift` and the
+  drift that the driver works out to be harmless. That it is harmless is only tested.
+- No root is refused for want of a dark reading while the table has one within `max_dark_drift`. Of
+  those and any new one, the nearest in temperature is used.
 - None from before the latest white reference is used.
 
 **The instrument**
@@ -147,7 +152,7 @@ These are tested on the simulator, and nothing has been tried on real hardware.
   keeps its number.
 - The search settles and a good tile isn't refused, even with glints or a stuck pixel.
 - How much lamp time a call takes.
-- Which dark readings are kept and which one is reused, and the reason given for a stale reference.
+- Which dark readings are kept, and the reason given for a stale reference.
 - If any one operation faults, the call ends with the lamp off and the shutter closed, even around a
   refusal. After such a fault in a good measurement, the next try works.
 

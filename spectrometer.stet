@@ -138,6 +138,14 @@ spec fn Driver.white_will_last(self) -> Bool {
       <= white.taken_at.micros() + @settings.max_white_age.micros()
 }
 
+// The settings allow this dark reading, and it's too near the root in temperature to spoil its
+// curve.
+spec fn Driver.will_do(self, root: Reading, dark: Reading) -> Bool {
+  darks.is_match(root, dark, @settings)
+    and @white is some(white)
+    and darks.distance(root, dark) <= white.harmless_drift(root.temperature)
+}
+
 // Measures the root on the window, at the white reference's exposure.
 pub fn Driver.measure(edit self) -> Curve fails Fault | Refusal uses Instrument {
   claim @white == old @white
@@ -154,15 +162,39 @@ pub fn Driver.measure(edit self) -> Curve fails Fault | Refusal uses Instrument 
       or (last curve.reflectance returned points and curve.is_mostly_dark(points))
   }
 
-  // A dark reading is only taken if none in the table will do.
+  // It's never refused for want of a dark reading while the table has one that the settings allow.
+  claim fails Fault or curve.reflectance called or every darks.take_for(root, _, _, _) failed _ {
+    every dark in old @dark_table.readings { not darks.is_match(root, dark, old @settings) }
+  }
+
+  // A dark reading is taken exactly if none in the table will do.
   claim before darks.take_for(root, _, _, _) {
     capture.is_average(0, root)
-      and every dark in old @dark_table.readings { not darks.is_match(root, dark, old @settings) }
+      and every dark in old @dark_table.readings { not (old self).will_do(root, dark) }
+  }
+
+  claim before darks.subtract(root, dark) {
+    (old self).will_do(root, dark) or darks.take_for called
+  }
+
+  // The nearest in temperature is used, whether it's old or new.
+  claim before darks.subtract(root, dark) {
+    every other in old @dark_table.readings {
+      if darks.is_match(root, other, old @settings) {
+        darks.distance(root, dark) <= darks.distance(root, other)
+      }
+    }
+  }
+
+  claim before darks.subtract(root, dark) {
+    every darks.take_for(_, _, _, _) returned fresh {
+      darks.distance(root, dark) <= darks.distance(root, fresh)
+    }
   }
 
   // A curve is only made if the reference was fresh once the root's frames were in.
   claim if succeeds { DarkTable.choose returned _ }
-  claim before DarkTable.choose(_, lit, _, _, _) {
+  claim before DarkTable.choose(_, lit, _, _, _, _) {
     last capture.average returned latest and latest == lit and (old self).white_is_fresh()
   }
 
@@ -236,7 +268,8 @@ pub fn Driver.measure(edit self) -> Curve fails Fault | Refusal uses Instrument 
     fail Refusal.needs_white(need)
   }
 
-  at = @dark_table.choose(lit, @hardware, @settings, white.map)
+  harmless = white.harmless_drift(lit.temperature)
+  at = @dark_table.choose(lit, harmless, @hardware, @settings, white.map)
   dark = @dark_table.readings[at]
   stuck = sticking.find(dark, white, @hardware, @settings)
   light = darks.subtract(lit, dark)

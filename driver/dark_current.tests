@@ -13,3 +13,12 @@ test "growth is never less than a doubling every 7 °C, and at most 7% more" {
     expect exact <= F64(growth(warming)) / F64(no_growth) <= 1.07 * exact
   }
 }
+
+test harmless_drift {
+  100, 0                           => 1750
+  100, -7000                       => 1750
+  100, 7000                        => 875
+  50_000, 0                        => 3
+  1, 0                             => 7000
+  Int.max_value(), Int.max_value() => 0
+}

@@ -19,6 +19,10 @@ pub spec fn is_match(lit: Reading, dark: Reading, settings: Settings) -> Bool {
     and -settings.max_dark_drift <= lit.temperature - dark.temperature <= settings.max_dark_drift
 }
 
+pub spec fn distance(lit: Reading, dark: Reading) -> Int {
+  max(lit.temperature - dark.temperature, dark.temperature - lit.temperature)
+}
+
 fn suits(dark: Reading, lit: Reading, max_drift: Drift) -> Bool {
   dark.exposure == lit.exposure and drift(dark, lit) <= max_drift
 }
@@ -63,18 +67,24 @@ pub fn DarkTable.store(edit self, take dark: Reading, capacity: TableSize) -> Si
   @readings.size - 1
 }
 
-// Returns the position of the reading to subtract from a lit one. If nothing in the table suits it,
-// a new dark reading is taken and kept.
+// Returns the position of the reading to subtract from a lit one. Unless one in the table suits it
+// and is within `harmless` of its temperature, a new one is taken, and kept if none is nearer.
 pub fn DarkTable.choose(
   edit self,
   lit: Reading,
+  harmless: Drift,
   hardware: Hardware,
   settings: Settings,
   map: [Pixel],
 ) -> Size {
-  if @find(lit, settings.max_dark_drift) is some(at) { return at }
+  nearest = @find(lit, settings.max_dark_drift)
+    else return @store(take_for(lit, hardware, settings, map), settings.dark_readings)
+  away = drift(@readings[nearest], lit)
+  if away <= harmless { return nearest }
 
-  @store(take_for(lit, hardware, settings, map), settings.dark_readings)
+  // The settings allow the old reading, so failing to better it doesn't cost the root its curve.
+  fresh = take_for(lit, hardware, settings, map) catch Refusal(_) { return nearest }
+  if drift(fresh, lit) <= away { @store(fresh, settings.dark_readings) } else { nearest }
 }
 
 // Takes a new dark reading to go with a lit one.

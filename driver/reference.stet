@@ -3,22 +3,24 @@
 import ../instrument { Exposure, Hardware, Temperature }
 import ./accumulator { steps_per_count }
 import ./capture { Reading }
+import ./dark_current
 import ./darks
 import ./lighting
 import ./pixels { Pixel }
 import ./refusal { Refusal, WhiteNeed }
 import ./search
-import ./settings { Settings }
+import ./settings { Drift, Settings }
 import ./survey
 
 pub type White {
   pub readonly light: List<i32>,  // Each pixel's mean less its dark level, in 256ths of a count.
   pub readonly dark: List<i32>,   // The dark level that was taken out.
+  pub readonly dark_share: Int,   // Dark current over light, at worst, in ten-thousandths.
   pub readonly map: List<Pixel>,
   pub readonly exposure: Exposure,
   pub readonly temperature: Temperature,
   pub readonly taken_at: Duration,  // Just before its first frame, by the instrument's clock.
-} where light.size == map.size and dark.size == map.size
+} where light.size == map.size and dark.size == map.size and dark_share > 0
 
 pub fn White.staleness(
   self,
@@ -34,6 +36,11 @@ pub fn White.staleness(
   } else {
     none
   }
+}
+
+// How near a dark reading has to be to a root at this temperature, to leave its curve accurate.
+pub fn White.harmless_drift(self, temperature: Temperature) -> Drift {
+  dark_current.harmless_drift(@dark_share, Int(temperature) - @temperature)
 }
 
 // With less of the white tile's light than this, a pixel's reflectance would be mostly noise.
@@ -73,12 +80,13 @@ pub fn take_white(hardware: Hardware, settings: Settings, guess: Exposure) -> (W
 
   // A pixel that isn't hot filled 3/4 of the range, and one got 1/4 of it from the lamp.
   claim if succeeds {
-    last survey.map_hot_pixels returned map and any darks.subtract(lit, _) returned light {
-      fills(lit.mean, map, 3, hardware) and fills(light, map, 1, hardware)
+    last survey.map_hot_pixels returned found and any darks.subtract(lit, _) returned light {
+      fills(lit.mean, found.map, 3, hardware) and fills(light, found.map, 1, hardware)
     }
   }
 
-  var map = survey.map_hot_pixels(hardware)
+  surveyed = survey.map_hot_pixels(hardware)
+  var map = surveyed.map
   lit = lighting.lit(hardware.warmup, () => {
     exposure = search.find_exposure(hardware, settings, map, guess)
     capture.average(hardware, settings, map, exposure)
@@ -97,6 +105,7 @@ pub fn take_white(hardware: Hardware, settings: Settings, guess: Exposure) -> (W
   white = White {
     light,
     dark: dark.mean,
+    dark_share: dark_share(dark, surveyed.offsets, light, map, hardware),
     map,
     exposure: lit.exposure,
     temperature: lit.temperature,
@@ -104,6 +113,35 @@ pub fn take_white(hardware: Hardware, settings: Settings, guess: Exposure) -> (W
   }
 
   (white, dark)
+}
+
+// Returns the highest ratio of dark current to light among the pixels that get a number, in
+// ten-thousandths, and at least 1. The rest of a dark level is an offset, which doesn't drift.
+fn dark_share(
+  dark: Reading,
+  offsets: [u16],
+  light: [i32],
+  map: [Pixel],
+  hardware: Hardware,
+) -> Int {
+  whole = dark.exposure.micros()
+  beyond_shortest = whole - hardware.shortest_exposure.micros()
+  var highest = 1
+  for i, level in dark.mean {
+    if map[i] is not :working or light[i] < usable_light(hardware) { continue }
+
+    // The offsets hold the shortest exposure's dark current. If that's most of this one's, the two
+    // can't be told apart, so the whole level counts.
+    current = if 2 * beyond_shortest < whole {
+      Int(level)
+    } else {
+      (level - Int(offsets[i]) * steps_per_count) * whole / beyond_shortest
+    }
+
+    if 10_000 * current > highest * light[i] { highest = (10_000 * current).ceil_div(light[i]) }
+  }
+
+  highest
 }
 
 spec fn fills(levels: [i32], map: [Pixel], quarters: Int, hardware: Hardware) -> Bool {

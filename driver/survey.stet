@@ -8,10 +8,15 @@ import ./lighting
 import ./pixels { Pixel }
 import ./refusal { Refusal }
 
+pub data Survey {
+  map: List<Pixel>,
+  offsets: List<u16>,  // What each pixel reads in the dark at the shortest exposure.
+}
+
 // Leaks show best in a long exposure, so this uses the longest that leaves them room to stand out.
 // Dark current can hide a stuck pixel there, so it uses the shortest too.
-pub fn map_hot_pixels(hardware: Hardware) -> List<Pixel> {
-  claim if succeeds { result.size == hardware.pixels }
+pub fn map_hot_pixels(hardware: Hardware) -> Survey {
+  claim if succeeds { result.map.size == hardware.pixels }
   claim (fails Fault) == has_faulted()
   claim before Instrument.read_frame(_) { lighting.is_dark() }
 
@@ -28,9 +33,10 @@ pub fn map_hot_pixels(hardware: Hardware) -> List<Pixel> {
 
   // This comes last, so that the long leftover frame costs no lamp time.
   capture.single(hardware.shortest_exposure, edit frame)
-  for i, pixel in pixels.map_hot(capture.lower_with_next(frame), hardware.saturation) {
+  offsets = capture.lower_with_next(frame)
+  for i, pixel in pixels.map_hot(offsets, hardware.saturation) {
     if pixel is :hot { map[i] = :hot }
   }
 
-  map
+  Survey { map, offsets }
 }

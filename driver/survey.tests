@@ -3,7 +3,7 @@ import ../simulator { Simulator, hardware }
 with Instrument = Simulator.new()
 
 fn hot_pixels() -> List<Int> {
-  map = map_hot_pixels(hardware)
+  map = map_hot_pixels(hardware).map
   List.filled_by(map.size, i => Int(i)).filter(i => map[i] is :hot)
 }
 

@@ -1,7 +1,7 @@
-// Where README.md's bound of half a percentage point holds, and where it doesn't.
+// README.md's bounds of half a percentage point and of one, and the dark readings that they take.
 
 import spectrometer { Settings }
-import spectrometer/instrument { Hardware }
+import spectrometer/instrument { Fault, Hardware }
 import spectrometer/simulator { Simulator }
 import ./rig { Rig, gaps }
 
@@ -24,18 +24,23 @@ test "a curve is within half a point up to 40 °C, and 7 °C less for each halvi
   expect error_at(edit kit, brightness, each(limit, limit - 20), warmer) < 50.0
 }
 
-test "beyond that, a reused dark reading costs more, unless `max_dark_drift` is lowered" {
-  (brightness, degrees, low, high) = each((1.0, 55, 55.0, 80.0), (0.1, 45, 200.0, 240.0))
+test "so is one with either heat or a dim lamp, whether or not `max_dark_drift` is lowered" {
+  (brightness, degrees) = each((1.0, 55), (0.1, 45))
   var usual = Rig.new(), strict = Rig.new(Settings { max_dark_drift: 10 })
-  expect low < error_at(edit usual, brightness, degrees, 250) < high
+  expect error_at(edit usual, brightness, degrees, 250) < 50.0
   expect error_at(edit strict, brightness, degrees, each(10, 250)) < 50.0
 }
 
-test "heat and a dim lamp together leave a whole curve within one point" {
-  var kit = Rig.new()
+fn hot_and_dim(settings: Settings = Settings {}, hardware: Hardware = simulator.hardware) -> Rig {
+  var kit = Rig.new(settings, hardware)
   kit.bench.brightness = 0.05
   kit.bench.sensor_temperature = 55_000
   kit.take_white()
+  kit
+}
+
+test "heat and a dim lamp together leave a whole curve within one point" {
+  var kit = hot_and_dim()
   for temperature in [i32(55_250), 54_750, 53_000] {
     kit.bench.sensor_temperature = temperature
     curve = kit.measure_root()
@@ -57,4 +62,31 @@ test "a curve is within one point from 10 to 55 °C, however near the last dark 
     curve = kit.measure_root()
     expect gaps(curve).is_empty() and kit.worst_error(curve) < 100.0
   }
+}
+
+test "and where even the shortest exposure is full of dark current" {
+  hardware = Hardware { ..simulator.hardware, pixels: 40, shortest_exposure: each(80ms, 150ms) }
+  var kit = hot_and_dim(hardware: hardware)
+  kit.bench.sensor_temperature += each(3, 7, 22, 250, -2000)
+  curve = kit.measure_root()
+  expect gaps(curve).is_empty() and kit.worst_error(curve) < 100.0
+}
+
+test "a root isn't refused because the temperature ran away from an extra dark reading" {
+  var kit = hot_and_dim(Settings { dark_readings: each(1, 16) })
+
+  // The root ends 0.01 °C from the reference, and the new dark reading 0.17 or 0.34 °C beyond that.
+  per_frame = each(i32(10), 20)
+  kit.bench.sensor_temperature = 55_010 - 17 * per_frame
+  kit.bench.warming_per_frame = per_frame
+  expect gaps(kit.measure_root()).is_empty()
+}
+
+test "a fault during an extra dark reading is still reported" {
+  var kit = hot_and_dim()
+  kit.bench.sensor_temperature = 55_100
+  call = kit.bench.calls + 35
+  kit.bench.failing_calls = [call]
+  expect kit.measure_root() fails Fault { code: call }
+  expect kit.is_dark()
 }

@@ -98,7 +98,7 @@ fn needs_a_dark(edit kit: Rig, temperature: i32) -> Bool {
   kit.bench.sensor_temperature = temperature
   before = kit.bench.clock - kit.bench.lamp_time
   curve = kit.measure_root()
-  expect kit.worst_error(curve) < 50.0
+  expect gaps(curve).is_empty() and kit.worst_error(curve) < 50.0
   kit.bench.clock - kit.bench.lamp_time > before + 3 * curve.exposure
 }
 
@@ -110,6 +110,16 @@ test "dark current is tracked as the day warms, and old readings are reused as i
   expect needs_a_dark(edit kit, 52_000)
   expect not needs_a_dark(edit kit, 40_100)
   expect not needs_a_dark(edit kit, 24_900)
+}
+
+test "a quarter of a degree takes a new dark reading only in the heat, and that's then reused" {
+  start = each(i32(25_000), 40_000, 55_000)
+  var kit = Rig.new()
+  kit.bench.sensor_temperature = start
+  kit.take_white()
+  expect needs_a_dark(edit kit, start + 250) == (start == 55_000)
+  expect not needs_a_dark(edit kit, start + 250)
+  expect not needs_a_dark(edit kit, start)
 }
 
 test "a fresh reference leaves only its own dark reading" {
