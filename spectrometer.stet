@@ -60,6 +60,10 @@ spec fn Driver.is_dark_reading(self, dark: Reading) -> Bool {
   @dark_table.readings.has(dark) or capture.is_average(1, dark)
 }
 
+spec fn Driver.has_time_for(self, exposure: Duration) -> Bool {
+  @hardware.warmup + exposure * (3 * @settings.frames) <= @settings.max_white_age
+}
+
 // Takes a white reference from the tile on the window. If that fails, the old one is kept.
 pub fn Driver.take_white(edit self) fails Fault | Refusal uses Instrument {
   claim (fails Fault) == has_faulted()
@@ -68,6 +72,19 @@ pub fn Driver.take_white(edit self) fails Fault | Refusal uses Instrument {
   claim if succeeds {
     last reference.take_white returned taken and @white == taken.0
   }
+
+  // Once its last frame is in, the reference still has time for a root.
+  claim if succeeds { @white_will_last() }
+  claim if succeeds {
+    after Instrument.read_frame(_) returned _ { Instrument.now returned _ }
+  }
+
+  claim if succeeds {
+    @white is some(white) and last Instrument.now returned now and now >= white.taken_at
+  }
+
+  // Nothing is averaged unless there could be time for the tile, its dark reading and a root.
+  claim before capture.average(_, _, _, exposure) { (old self).has_time_for(exposure) }
 
   // The lamp warms up before it's used, and is put out afterward.
   claim lighting.is_put_out()
