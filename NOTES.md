@@ -13,8 +13,6 @@
   used that reading.
 - Is the rule for dead pixels good enough? It misses five in a row, or three at an end, so weak ones
   there give noisy points. On a row of 4 to 15 pixels, it takes healthy end pixels for dead.
-- Should `take_white` refuse a reference that can't last for one root? With 20,000 `frames` it burns
-  the lamp for over 5 minutes and succeeds, and every root is then refused as `too_old`.
 
 ## Rules that must always hold
 1. A frame with a saturated working pixel never enters an average.

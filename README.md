@@ -43,6 +43,10 @@ A root is refused as `root_too_dark` if more than half of its numbers would be u
 of the tile. Check the lamp, and that a root covers the window. **Take a new white reference after
 changing the lamp,** since the driver keeps the old one and can't tell that the lamp is another.
 
+A reference is refused as `white_cannot_last` if `white_need`, asked at once, would say that it's too
+old. Use fewer `frames`, or allow a greater `max_white_age`. If a warmup and three averages (the tile,
+its dark reading and a root) already take too long, it's refused before the tile is averaged.
+
 Pass `Settings` to `Driver.new` to change these. Temperatures are in thousandths of a degree.
 
 | Setting | Default | Meaning |
@@ -116,6 +120,13 @@ These hold whatever counts, times, temperatures and faults the instrument report
   frames, or a new dark reading was too far off in temperature.
 - `white_need` returns none exactly if the reference is fresh and will last through the warmup and
   `frames` exposures, and only then is the lamp lit.
+
+**White references**
+- `take_white` succeeds only if, after its last frame, the reference still has time for a warmup and
+  `frames` exposures. It doesn't average the tile if a warmup and three times `frames` exposures take
+  longer than `max_white_age`. It gives `white_cannot_last` only for those two causes, or for a clock
+  that has gone backward.
+- A `take_white` that fails changes nothing in the driver, and `measure` never changes the reference.
 
 **Dark readings**
 - They're taken with the lamp off and the shutter closed, and the tile and roots with the lamp on

@@ -60,10 +60,6 @@ spec fn Driver.is_dark_reading(self, dark: Reading) -> Bool {
   @dark_table.readings.has(dark) or capture.is_average(1, dark)
 }
 
-spec fn Driver.has_time_for(self, exposure: Duration) -> Bool {
-  @hardware.warmup + exposure * (3 * @settings.frames) <= @settings.max_white_age
-}
-
 // Takes a white reference from the tile on the window. If that fails, the old one is kept.
 pub fn Driver.take_white(edit self) fails Fault | Refusal uses Instrument {
   claim (fails Fault) == has_faulted()
@@ -84,7 +80,9 @@ pub fn Driver.take_white(edit self) fails Fault | Refusal uses Instrument {
   }
 
   // Nothing is averaged unless there could be time for the tile, its dark reading and a root.
-  claim before capture.average(_, _, _, exposure) { (old self).has_time_for(exposure) }
+  claim before capture.average(_, _, _, exposure) {
+    reference.has_time_for(exposure, old @hardware, old @settings)
+  }
 
   // The lamp warms up before it's used, and is put out afterward.
   claim lighting.is_put_out()
@@ -130,12 +128,7 @@ pub fn Driver.white_need(self) -> WhiteNeed? fails Fault uses Instrument {
 
   white = @white else return :missing
   temperature = Instrument.temperature()
-  now = Instrument.now()
-
-  // The reference has to last until the root's frames are in.
-  soonest_end = now + @hardware.warmup + white.exposure * @settings.frames
-  white.staleness(@settings, now, temperature)
-    else white.staleness(@settings, soonest_end, temperature)
+  white.need(@hardware, @settings, Instrument.now(), temperature)
 }
 
 // By the latest readings of the clock and the thermometer.
@@ -147,12 +140,10 @@ spec fn Driver.white_is_fresh(self) -> Bool {
     and -@settings.max_white_drift <= temperature - white.temperature <= @settings.max_white_drift
 }
 
-// It won't be too old when a root's frames are in, if they take no longer than they have to.
 spec fn Driver.white_will_last(self) -> Bool {
   @white is some(white)
     and last Instrument.now returned now
-    and (now + @hardware.warmup + white.exposure * @settings.frames).micros()
-      <= white.taken_at.micros() + @settings.max_white_age.micros()
+    and reference.will_last(white.taken_at, white.exposure, now, @hardware, @settings)
 }
 
 // The settings allow this dark reading, and it's too near the root in temperature to spoil its

@@ -1,6 +1,6 @@
 // Takes a white reference, and decides when it has gone stale.
 
-import ../instrument { Exposure, Hardware, Temperature }
+import ../instrument { Exposure, Fault, Hardware, Instrument, Temperature }
 import ./accumulator { steps_per_count }
 import ./capture { Reading }
 import ./dark_current
@@ -36,6 +36,19 @@ pub fn White.staleness(
   } else {
     none
   }
+}
+
+// Says why a root that's begun now can't use this reference, which has to last until its frames are
+// in.
+pub fn White.need(
+  self,
+  hardware: Hardware,
+  settings: Settings,
+  now: Duration,
+  temperature: Temperature,
+) -> WhiteNeed? {
+  soonest_end = now + hardware.warmup + @exposure * settings.frames
+  @staleness(settings, now, temperature) else @staleness(settings, soonest_end, temperature)
 }
 
 // How near a dark reading has to be to a root at this temperature, to leave its curve accurate.
@@ -85,10 +98,26 @@ pub fn take_white(hardware: Hardware, settings: Settings, guess: Exposure) -> (W
     }
   }
 
+  claim lighting.is_put_out()
+  claim fails Fault or lighting.is_dark()
+
+  // It's only refused for want of time if it has too little.
+  claim if fails Refusal(:white_cannot_last) {
+    (last search.find_exposure returned exposure and not has_time_for(exposure, hardware, settings))
+      or (last Instrument.now returned now and any darks.subtract(tile, _) returned _ {
+        now < tile.started or not will_last(tile.started, tile.exposure, now, hardware, settings)
+      })
+  }
+
   surveyed = survey.map_hot_pixels(hardware)
   var map = surveyed.map
   lit = lighting.lit(hardware.warmup, () => {
     exposure = search.find_exposure(hardware, settings, map, guess)
+
+    // The reference has to last through the tile's frames, their dark reading and then a root.
+    least_age = hardware.warmup + exposure * (3 * settings.frames)
+    if least_age > settings.max_white_age { fail Refusal.white_cannot_last }
+
     capture.average(hardware, settings, map, exposure)
   })
 
@@ -110,6 +139,11 @@ pub fn take_white(hardware: Hardware, settings: Settings, guess: Exposure) -> (W
     exposure: lit.exposure,
     temperature: lit.temperature,
     taken_at: lit.started,
+  }
+
+  // The frames may have taken longer than planned.
+  if white.need(hardware, settings, Instrument.now(), white.temperature) == :too_old {
+    fail Refusal.white_cannot_last
   }
 
   (white, dark)
@@ -142,6 +176,23 @@ fn dark_share(
   }
 
   highest
+}
+
+// The tile, its dark reading and a root could all be read before the reference is too old.
+pub spec fn has_time_for(exposure: Duration, hardware: Hardware, settings: Settings) -> Bool {
+  hardware.warmup + exposure * (3 * settings.frames) <= settings.max_white_age
+}
+
+// It won't be too old when a root's frames are in, if they take no longer than they have to.
+pub spec fn will_last(
+  taken_at: Duration,
+  exposure: Duration,
+  now: Duration,
+  hardware: Hardware,
+  settings: Settings,
+) -> Bool {
+  (now + hardware.warmup + exposure * settings.frames).micros()
+    <= taken_at.micros() + settings.max_white_age.micros()
 }
 
 spec fn fills(levels: [i32], map: [Pixel], quarters: Int, hardware: Hardware) -> Bool {

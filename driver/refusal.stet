@@ -11,6 +11,7 @@ pub type Refusal =
   | not_dark
   | unsteady_temperature
   | root_too_dark
+  | white_cannot_last
 
 Refusal is Shown {
   fn text(self) -> LogLine {
@@ -26,6 +27,8 @@ Refusal is Shown {
       :unsteady_temperature => "the temperature is changing too fast: let the instrument settle"
       :root_too_dark =>
         "almost no light came back: check the lamp, and that a root covers the window"
+      :white_cannot_last =>
+        "the white reference can't last for one root: use fewer frames, or allow a greater age"
     }
   }
 }
