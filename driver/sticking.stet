@@ -30,6 +30,13 @@ pub fn find(dark: Reading, white: White, hardware: Hardware, settings: Settings)
   require dark.mean.size == hardware.pixels, white.dark.size == hardware.pixels
   claim (fails Fault) == has_faulted()
 
+  // The light stays as the caller set it.
+  claim never uses Instrument.set_lamp
+  claim never uses Instrument.set_shutter
+
+  // The frames that are judged have the reference's exposure, so neither is a leftover.
+  claim before capture.lower_with_next(_) { capture.is_exposed_for(white.exposure) }
+
   var frame = List.filled(hardware.pixels, u16(0))
   capture.single(white.exposure, edit frame)
   latest = capture.lower_with_next(frame)

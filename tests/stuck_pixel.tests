@@ -132,3 +132,25 @@ test "one cosmic ray in the frames after a root's doesn't pass for a stuck pixel
     }
   }
 }
+
+test "a stuck pixel is only missed near its own dark level, even in heat and dim light" {
+  var start = Rig.new(Settings { frames: 2 }, Hardware { ..simulator.hardware, pixels: 20 })
+  start.bench.brightness = each(0.05, 1.0, 800.0)
+  start.bench.sensor_temperature = each(10_000, 40_000, 53_000)
+  start.take_white()
+  start.bench.sensor_temperature += each(0, 250, 2000, -2000)
+  var dark_levels = List.filled(20, u16(0))
+  with Instrument = edit start.bench {
+    for _ in 0..2 { Instrument.read_frame(edit dark_levels) }
+  }
+
+  // These have the lowest and the highest dark levels. A pixel that's stuck at 0 is always found.
+  pixel = each(0, 3)
+  dark = Int(dark_levels[pixel])
+  for level in 0..65_000 by 1000 {
+    if level > 0 and (level - dark).abs() <= 65_000 / 64 + dark / 3 { continue }
+    var kit = copy start
+    kit.bench.defects[pixel] = :stuck(u16(level))
+    expect gaps(kit.measure_root()) == [pixel]
+  }
+}
