@@ -3,16 +3,8 @@
 ## Open questions
 - Should a curve with no numbers at all be refused? That takes every pixel looking stuck at once. We
   return it, since none of its numbers is under 200, and it can't pass for a good one.
-- SPEC.md gives no numbers. How old may a white reference be, and how far off in temperature? The
-  defaults are 10 minutes and 2 °C. They are settings, and need checking on a real instrument.
-- Does the root cover the window? We assume so. Dark readings are taken behind the closed shutter,
-  so they don't correct for daylight that leaks in around a sample.
-- Is warmup a fixed time? We assume so, and wait for all of it whenever the lamp is lit.
-- Should an average skip a spike that doesn't saturate? It skips only what SPEC.md names. One count of
-  60,000 put a point 5 points out from a tile's frame, and 18 from a dark one, for each root that
-  used that reading.
-- Is the rule for dead pixels good enough? It misses five in a row, or three at an end, so weak ones
-  there give noisy points. On a row of 4 to 15 pixels, it takes healthy end pixels for dead.
+- Is a pixel healthy if a spike has moved its whole dark reading by over 1/64 of the range? We say
+  not. It looks just like one that stuck for a frame, and its number would be wrong, so it has none.
 
 ## Rules that must always hold
 1. A frame with a saturated working pixel never enters an average.

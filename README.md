@@ -64,9 +64,8 @@ and not `Timer.sleep`. Turning pixels into wavelengths is left to its calibratio
 
 ## What it costs
 A root takes one warmup and 17 frames of lamp time, which is 1.8 s on the simulator. Dark readings
-take none, and nor do the three frames that look for stuck pixels.
-With 3,648 pixels, the driver's own work was about 25 µs a root on an x86-64 server
-(bench/main.stet).
+take none, and nor do the three frames that look for stuck pixels. With 3,648 pixels, the driver's
+own work was about 30 µs a root on an x86-64 server (bench/main.stet).
 
 ## How accurate it is
 On the simulator, with its usual noise and the default settings, a curve is within:
@@ -96,6 +95,16 @@ number if either differs by over 1/64 of the range more than temperature can exp
 - A spike that moves a whole dark reading that far is taken for a pixel that stuck and recovered.
 - A pixel that sticks at saturation stops measurements until the next reference.
 
+## Other limits
+- The default limits on a reference, 10 minutes and 2 °C, need checking on a real instrument.
+- A root has to cover the window. Dark readings are taken behind the closed shutter, so they don't
+  correct for daylight that leaks in around it.
+- Warmup is a fixed time, and the driver waits for all of it whenever it lights the lamp.
+- An average doesn't skip a spike that doesn't saturate. One count of 60,000 in a tile's frame put a
+  point 5 points out. A spike in a dark frame affects each root that uses that reading.
+- The rule for dead pixels (NOTES.md) misses five in a row, or three at an end, so weak ones there
+  give noisy points. On a row of 4 to 15 pixels, it takes healthy end pixels for dead.
+
 ## What's proved
 These hold whatever counts, times, temperatures and faults the instrument reports.
 
@@ -116,7 +125,7 @@ These hold whatever counts, times, temperatures and faults the instrument report
 - A root gets a curve only if the white reference was within its limits of age and temperature, both
   before the lamp was lit and after the root's last frame.
 - No curve has more than half of its numbers under 200.
-- A root is refused only if its curve would, it needs a fresh reference, an average ran out of spare
+- A root is refused only if it's that dark, it needs a fresh reference, an average ran out of spare
   frames, or a new dark reading was too far off in temperature.
 - `white_need` returns none exactly if the reference is fresh and will last through the warmup and
   `frames` exposures, and only then is the lamp lit.
@@ -163,7 +172,7 @@ These are tested on the simulator, and nothing has been tried on real hardware.
   keeps its number.
 - The search settles and a good tile isn't refused, even with glints or a stuck pixel.
 - How much lamp time a call takes.
-- Which dark readings are kept, and the reason given for a stale reference.
+- Which dark readings are kept, and the reason given for each refusal.
 - If any one operation faults, the call ends with the lamp off and the shutter closed, even around a
   refusal. After such a fault in a good measurement, the next try works.
 
