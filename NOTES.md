@@ -1,12 +1,15 @@
 # Notes
 
 ## Open questions
-- Should a curve with no numbers at all be refused? That takes every pixel looking stuck at once. We
-  return it, since none of its numbers is under 200, and it can't pass for a good one.
-- Is a pixel healthy if a spike has moved its whole dark reading by over 1/64 of the range? We say
-  not. It looks just like one that stuck for a frame, and its number would be wrong, so it has none.
+- Is a spot listed if the caller says "ready", and a fresh reference is needed before its first frame?
+  We say not, since nothing was read, and the scan's ending says why. One whose reference goes stale
+  during its frames is listed, as refused.
+- May a scan whose lamp is already warm use a reference's last 1.5 s? We say not. It ends as soon as
+  `white_need` would give a reason, and that always allows for a warmup.
 
 ## Rules that must always hold
+A root here is a single measurement or a spot of a scan.
+
 1. A frame with a saturated working pixel never enters an average.
 2. The leftover frame after an exposure change never enters an average.
 3. No root is measured against a white reference that is too old, or was taken at too different a
@@ -18,6 +21,10 @@
    same exposure and nearly the same temperature, and no earlier than the white reference.
 7. A pixel that is mapped as faulty never puts a number in a curve.
 8. No exposure is outside the data sheet's limits.
+9. While the caller answers at once, the lamp never burns between spots for more than the idle limit
+   plus 100 ms.
+10. A scan's mean and spread come from exactly the spots that got curves, and no frame exposed on one
+    spot enters another's curve.
 
 ## Other rules
 - A reference's age runs from before the tile's first frame to after the root's last. Exactly the
@@ -25,9 +32,9 @@
 - A reference that's refused for its temperature is good again if the temperature comes back.
 - A command to put the lamp out or close the shutter gets a second try. Its `Fault` is reported even
   if that try works, and in place of any `Refusal`.
-- `take_white` and `measure` begin by putting the light out, in case an earlier call left it on.
-  `white_need` gives no commands.
-- A failed `take_white` keeps the old reference, and so does a root that's refused as too dark.
+- `take_white`, `measure` and `scan` begin by putting the light out, in case an earlier call left it
+  on. `white_need` gives no commands.
+- A failed `take_white` keeps the old reference, and so does any root that's refused.
 - Roots are read at the tile's exposure, so one that's much brighter than the tile is refused.
 - Pixels are mapped afresh at each white reference, and only then. Until the next, one that sticks at
   saturation stops measurements.
@@ -50,3 +57,15 @@
   or ends further off in temperature than the old one, it's dropped and the old one is used.
 - A full table drops its oldest reading. A new white reference starts the table afresh, with its own
   dark reading, since a pixel may have been faulty in the others without ever being mapped.
+- Before a scan lights the lamp, it takes a dark reading if the present temperature calls for one.
+  That ages the reference. If it's refused, the spot is read all the same.
+- A spot that still needs a dark reading after its frames ends its lighting, and gets one as a single
+  measurement does.
+- The shutter stays open between the spots of a lighting.
+- The idle limit counts from a refused spot's last frame too. A negative limit acts as zero, and a
+  clock that has gone back past that frame puts the lamp out.
+- The idle limit is checked before each question. A "ready" that comes late uses the lamp that's
+  still warm.
+- A pixel that's found stuck by any of a lighting's dark readings has no number in any of its spots.
+- A scan looks at the reference before each question, and again after "ready". Nothing is asked after
+  the 64th spot, and the scan is then full, unless that spot was itself refused for its reference.
