@@ -43,6 +43,9 @@ A root is refused as `root_too_dark` if more than half of its numbers would be u
 of the tile. Check the lamp, and that a root covers the window. **Take a new white reference after
 changing the lamp,** since the driver keeps the old one and can't tell that the lamp is another.
 
+A root whose curve would have no numbers at all is refused as `no_usable_pixels`. Check the sensor,
+and take a new reference.
+
 A reference is refused as `white_cannot_last` if `white_need`, asked at once, would say that it's too
 old. Use fewer `frames`, or allow a greater `max_white_age`. If a warmup and three averages (the tile,
 its dark reading and a root) already take too long, it's refused before the tile is averaged.

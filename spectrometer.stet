@@ -160,14 +160,15 @@ pub fn Driver.measure(edit self) -> Curve fails Fault | Refusal uses Instrument 
   claim (fails Fault) == has_faulted()
   claim before Instrument.set_exposure(exposure) { capture.is_allowed(exposure, old @hardware) }
 
-  // A root is only refused for its reference, for saturation, or for want of a dark reading or of
-  // light.
+  // A root is only refused for its reference, for saturation, or for want of a dark reading, of
+  // light or of pixels.
   claim if fails Refusal(_) {
     last Driver.white_need returned some(_)
       or (capture.average.calls.size == 1 and not (old self).white_is_fresh())
       or capture.average failed :saturated
       or darks.take_for failed :unsteady_temperature
       or (last curve.reflectance returned points and curve.is_mostly_dark(points))
+      or (last curve.reflectance returned points and curve.is_blank(points))
   }
 
   // It's never refused for want of a dark reading while the table has one that the settings allow.
@@ -256,6 +257,9 @@ pub fn Driver.measure(edit self) -> Curve fails Fault | Refusal uses Instrument 
   // Whatever took the light away, darkness never passes for a root.
   claim if succeeds { not curve.is_mostly_dark(result.reflectance) }
 
+  // Nor does a curve with no numbers.
+  claim if succeeds { not curve.is_blank(result.reflectance) }
+
   // A faulty pixel gets no number.
   claim if succeeds {
     @white is some(white)
@@ -280,10 +284,5 @@ pub fn Driver.measure(edit self) -> Curve fails Fault | Refusal uses Instrument 
   at = @dark_table.choose(lit, harmless, @hardware, @settings, white.map)
   dark = @dark_table.readings[at]
   stuck = sticking.find(dark, white, @hardware, @settings)
-  light = darks.subtract(lit, dark)
-  usable = reference.usable_light(@hardware)
-  reflectance = curve.reflectance(light, white.light, white.map, stuck, usable)
-  if curve.is_too_dark(reflectance) { fail Refusal.root_too_dark }
-
-  Curve { reflectance, exposure: lit.exposure, temperature: lit.temperature }
+  curve.make(lit, dark, white, stuck, @hardware)
 }

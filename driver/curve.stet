@@ -2,8 +2,10 @@
 
 import ../instrument { Exposure, Hardware, Temperature }
 import ./capture { Reading }
+import ./darks
 import ./pixels { Pixel }
 import ./reference { White }
+import ./refusal { Refusal }
 
 pub data Curve {
   // For each pixel, where 10,000 is the white tile. It's none if the pixel is faulty, or the lamp
@@ -50,13 +52,26 @@ pub spec fn is_mostly_dark(points: [Int?]) -> Bool {
     > points.count(point => point is some(number) and number >= 200)
 }
 
-pub fn reflectance(
-  root: [i32],
-  white: [i32],
-  map: [Pixel],
+pub spec fn is_blank(points: [Int?]) -> Bool {
+  every point in points { point is none }
+}
+
+pub fn make(
+  root: Reading,
+  dark: Reading,
+  white: White,
   stuck: [Bool],
-  usable: Int,
-) -> List<Int?> {
+  hardware: Hardware,
+) -> Curve {
+  light = darks.subtract(root, dark)
+  points = reflectance(light, white.light, white.map, stuck, reference.usable_light(hardware))
+  if points.all(point => point is none) { fail Refusal.no_usable_pixels }
+  if is_too_dark(points) { fail Refusal.root_too_dark }
+
+  Curve { reflectance: points, exposure: root.exposure, temperature: root.temperature }
+}
+
+fn reflectance(root: [i32], white: [i32], map: [Pixel], stuck: [Bool], usable: Int) -> List<Int?> {
   require root.size == map.size, white.size == map.size, stuck.size == map.size, usable > 0
 
   List.filled_by(map.size, i => {
@@ -68,7 +83,7 @@ pub fn reflectance(
 // A root reflects far more than this, which is 2% of the tile.
 const least_reflectance = 200
 
-pub fn is_too_dark(points: [Int?]) -> Bool {
+fn is_too_dark(points: [Int?]) -> Bool {
   claim result == is_mostly_dark(points)
 
   var dark = 0, bright = 0

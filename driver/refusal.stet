@@ -12,6 +12,7 @@ pub type Refusal =
   | unsteady_temperature
   | root_too_dark
   | white_cannot_last
+  | no_usable_pixels
 
 Refusal is Shown {
   fn text(self) -> LogLine {
@@ -29,6 +30,8 @@ Refusal is Shown {
         "almost no light came back: check the lamp, and that a root covers the window"
       :white_cannot_last =>
         "the white reference can't last for one root: use fewer frames, or allow a greater age"
+      :no_usable_pixels =>
+        "no pixel gave a number: check the sensor, and take a new white reference"
     }
   }
 }

@@ -43,6 +43,20 @@ test "once it recovers, a dark reading from when it was stuck doesn't give it a 
   expect gaps(curve).all(pixel => pixel == 25) and kit.worst_error(curve) < 50.0
 }
 
+test "a root is refused if every pixel has stuck, but not if one still works" {
+  var kit = Rig.new()
+  kit.take_white()
+  level = each(u16(9000), 0)
+  for pixel in 0..256 { kit.bench.defects[pixel] = :stuck(level) }
+  expect kit.measure_root() fails Refusal.no_usable_pixels
+  expect kit.is_dark()
+
+  _ = kit.bench.defects.swap_remove(25)
+  expect gaps(kit.measure_root()).size == 255
+}
+
+expect "{Refusal.no_usable_pixels}".contains("check the sensor, and take a new white reference")
+
 type Position = Int where 0 <= it < 40
 type Level = u16 where it < 65_000
 type Warmer = Int where -2000 <= it <= 2000
