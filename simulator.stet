@@ -19,6 +19,19 @@ pub type Defect =
   | leaky(F64)  // It has this many times the usual dark current.
   | weak(F64)   // It sees this share of its light.
 
+// What an operator can do to the simulator while the driver is using it, as between a scan's spots.
+pub port Bench {
+  wavelengths() -> List<F64>  // Each pixel's.
+  set_sample(sample: [F64])   // The share of the light that it reflects at each of those.
+  set_temperature(temperature: Temperature)
+  set_defect(pixel: Int, defect: Defect?)  // With none, the pixel recovers.
+}
+
+// Does what `Simulator.place` does, through the port.
+pub fn place(reflectance: fn(F64) -> F64) uses Bench {
+  Bench.set_sample(Bench.wavelengths().map(reflectance))
+}
+
 pub type Simulator {
   pub readonly hardware: Hardware,
   pub sensor_temperature: Temperature = 25_000,
@@ -31,6 +44,7 @@ pub type Simulator {
   pub readonly calls: Int = 0,  // How many calls there have been of operations that can fail.
   pub readonly clock: Duration = 0s,
   pub readonly lamp_time: Duration = 0s,
+  pub readonly lightings: Int = 0,  // How many times the lamp has gone from off to on.
   pub readonly lamp: Lamp = :off,
   pub readonly shutter: Shutter = :closed,
   lit_at: Duration = 0s,
@@ -84,6 +98,7 @@ pub Simulator is Instrument {
   fn set_lamp(edit self, lamp: Lamp) {
     @count_call()
     if @lamp is :off { @lit_at = @clock }
+    if @lamp is :off and lamp is :on { @lightings += 1 }
     @lamp = lamp
   }
 
@@ -113,6 +128,20 @@ pub Simulator is Instrument {
   fn now(self) -> Duration { @clock }
 
   fn pause(edit self, duration: Duration) { @pass_time(duration) }
+}
+
+pub Simulator is Bench {
+  fn wavelengths(self) -> List<F64> {
+    List.filled_by(@hardware.pixels, pixel => @wavelength(pixel))
+  }
+
+  fn set_sample(edit self, sample: [F64]) { @sample.copy_from(sample) }
+
+  fn set_temperature(edit self, temperature: Temperature) { @sensor_temperature = temperature }
+
+  fn set_defect(edit self, pixel: Int, defect: Defect?) {
+    if defect is some(kind) { @defects[pixel] = kind } else { _ = @defects.swap_remove(pixel) }
+  }
 }
 
 fn Simulator.count_call(edit self) {

@@ -4,7 +4,7 @@ fn quiet() -> Simulator {
   simulator
 }
 
-with Instrument = quiet()
+with Instrument, Bench = quiet()
 
 // Reads a frame, and returns the count of a pixel near the lamp's peak.
 fn next_count(pixel: Size = 128) -> Int {
@@ -66,4 +66,27 @@ test "a chosen call fails" {
   Instrument.set_lamp(:on)
   expect Instrument.set_lamp(:off) fails Fault { code: 2 }
   expect Instrument.lamp == :on
+}
+
+test "a lighting is only counted if the lamp was off" {
+  for lamp in [Lamp.on, :on, :off, :off, :on] { Instrument.set_lamp(lamp) }
+  expect Instrument.lightings == 2
+}
+
+test "an operator changes the sample, the temperature and the faulty pixels" {
+  light_up()
+  Instrument.pause(10s)
+  tile = settled_count()
+  place(_ => 0.25)
+  expect next_count() == tile
+  root = next_count()
+  expect tile / 4 < root < tile / 3
+
+  Bench.set_defect(128, :stuck(77))
+  expect settled_count() == 77
+  Bench.set_defect(128, none)
+  expect settled_count() == root
+
+  Bench.set_temperature(31_000)
+  expect Instrument.temperature() == 31_000
 }
