@@ -238,9 +238,13 @@ pub fn Driver.measure(edit self) -> Curve fails Fault | Refusal uses Instrument 
   claim before darks.subtract(_, dark) { (old self).is_dark_reading(dark) }
 
   // Stuck pixels are looked for in the dark, and in the very reading that's subtracted.
-  claim before sticking.find(_, _, _, _) { lighting.is_dark() }
+  claim before sticking.check(_, _) { lighting.is_dark() }
+  claim before sticking.find(_, used, _, _, _) {
+    last sticking.check returned latest and latest == used
+  }
+
   claim before darks.subtract(_, dark) {
-    last sticking.find(checked, _, _, _) returned _ and checked == dark
+    last sticking.find(checked, _, _, _, _) returned _ and checked == dark
   }
 
   // The curve is the root's light over the tile's, once the dark reading is taken out.
@@ -283,6 +287,6 @@ pub fn Driver.measure(edit self) -> Curve fails Fault | Refusal uses Instrument 
   harmless = white.harmless_drift(lit.temperature)
   at = @dark_table.choose(lit, harmless, @hardware, @settings, white.map)
   dark = @dark_table.readings[at]
-  stuck = sticking.find(dark, white, @hardware, @settings)
+  stuck = sticking.find(dark, sticking.check(white, @hardware), white, @hardware, @settings)
   curve.make(lit, dark, white, stuck, @hardware)
 }

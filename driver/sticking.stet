@@ -24,10 +24,11 @@ fn has_jumped(earlier: i32, later: i32, leeway: Leeway, saturation: u16) -> Bool
     or (earlier - margin) * no_growth > later * leeway.fall
 }
 
-// Says for each pixel whether it was stuck in this dark reading, or has stuck since. The light has
-// to be out.
-pub fn find(dark: Reading, white: White, hardware: Hardware, settings: Settings) -> List<Bool> {
-  require dark.mean.size == hardware.pixels, white.dark.size == hardware.pixels
+// What each pixel read in the dark just now.
+pub type Check { counts: List<u16>, temperature: Temperature }
+
+// The light has to be out.
+pub fn check(white: White, hardware: Hardware) -> Check {
   claim (fails Fault) == has_faulted()
 
   // The light stays as the caller set it.
@@ -39,11 +40,26 @@ pub fn find(dark: Reading, white: White, hardware: Hardware, settings: Settings)
 
   var frame = List.filled(hardware.pixels, u16(0))
   capture.single(white.exposure, edit frame)
-  latest = capture.lower_with_next(frame)
+  counts = capture.lower_with_next(frame)
+  Check { counts, temperature: Instrument.temperature() }
+}
+
+// Says for each pixel whether it was stuck in this dark reading, or had stuck by a later check.
+pub fn find(
+  dark: Reading,
+  latest: Check,
+  white: White,
+  hardware: Hardware,
+  settings: Settings,
+) -> List<Bool> {
+  require dark.mean.size == hardware.pixels, white.dark.size == hardware.pixels
+  require latest.counts.size == hardware.pixels
+
   until_dark = Leeway.new(white.temperature, dark.temperature, settings.max_dark_drift)
-  since_dark = Leeway.new(dark.temperature, Instrument.temperature(), settings.max_dark_drift)
+  since_dark = Leeway.new(dark.temperature, latest.temperature, settings.max_dark_drift)
   List.filled_by(hardware.pixels, i => {
+    level = i32(latest.counts[i]) * steps_per_count
     has_jumped(white.dark[i], dark.mean[i], until_dark, hardware.saturation)
-      or has_jumped(dark.mean[i], i32(latest[i]) * steps_per_count, since_dark, hardware.saturation)
+      or has_jumped(dark.mean[i], level, since_dark, hardware.saturation)
   })
 }
