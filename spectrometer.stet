@@ -127,8 +127,7 @@ pub fn Driver.white_need(self) -> WhiteNeed? fails Fault uses Instrument {
   }
 
   white = @white else return :missing
-  temperature = Instrument.temperature()
-  white.need(@hardware, @settings, Instrument.now(), temperature)
+  reference.need_now(white, @hardware, @settings)
 }
 
 // By the latest readings of the clock and the thermometer.

@@ -51,6 +51,12 @@ pub fn White.need(
   @staleness(settings, now, temperature) else @staleness(settings, soonest_end, temperature)
 }
 
+// The same, by the instrument's thermometer and clock.
+pub fn need_now(white: White, hardware: Hardware, settings: Settings) -> WhiteNeed? {
+  temperature = Instrument.temperature()
+  white.need(hardware, settings, Instrument.now(), temperature)
+}
+
 // How near a dark reading has to be to a root at this temperature, to leave its curve accurate.
 pub fn White.harmless_drift(self, temperature: Temperature) -> Drift {
   dark_current.harmless_drift(@dark_share, Int(temperature) - @temperature)

@@ -11,4 +11,5 @@ pub data Settings {
   max_dark_drift: Drift = 250,    // How far in temperature a dark reading may be from its use.
   max_white_age: Duration = 10m,
   max_white_drift: Drift = 2000,  // How far in temperature a white reference may be from its use.
+  idle_limit: Duration = 1500ms,  // How long the lamp stays on for a scan's next spot.
 }
