@@ -3,6 +3,7 @@
 pub module
 
 import ./driver/accumulator
+import ./driver/asking
 import ./driver/capture { Reading }
 import ./driver/curve
 import ./driver/darks { DarkTable }
@@ -11,16 +12,24 @@ import ./driver/lighting
 import ./driver/pixels
 import ./driver/reference
 import ./driver/refusal
+import ./driver/scanning { Scanner }
 import ./driver/settings as options
 import ./driver/sticking
+import ./driver/summary
 import ./instrument { Fault, Hardware, Instrument }
 
+pub type Answer = asking.Answer
 pub type Curve = curve.Curve
 pub type Drift = options.Drift
+pub type Ending = asking.Ending
 pub type FrameCount = accumulator.FrameCount
 pub type Pixel = pixels.Pixel
+pub type Progress = asking.Progress
 pub type Refusal = refusal.Refusal
+pub type Scan = scanning.Scan
 pub type Settings = options.Settings
+pub type Spot = summary.Spot
+pub type Summary = summary.Summary
 pub type TableSize = options.TableSize
 pub type White = reference.White
 pub type WhiteNeed = refusal.WhiteNeed
@@ -288,4 +297,15 @@ pub fn Driver.measure(edit self) -> Curve fails Fault | Refusal uses Instrument 
   dark = @dark_table.readings[at]
   stuck = sticking.find(dark, sticking.check(white, @hardware), white, @hardware, @settings)
   curve.make(lit, dark, white, stuck, @hardware)
+}
+
+// Measures spot after spot of a root, and sums them up. It calls `ask` before each spot, which has
+// to answer at once, since the lamp may be burning.
+pub fn Driver.scan(edit self, ask: fn(Progress) -> Answer) -> Scan fails Fault | Refusal
+    uses Instrument {
+  lighting.darken()  // An earlier call may have left a lamp that wouldn't obey.
+  if @white_need() is some(need) { fail Refusal.needs_white(need) }
+
+  white = @white else panic("`white_need` reports a missing reference")
+  Scanner { hardware: @hardware, settings: @settings, white }.run(edit @dark_table, ask)
 }

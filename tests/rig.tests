@@ -24,11 +24,12 @@ pub fn Rig.measure_root(edit self) -> Curve {
 pub fn Rig.is_dark(self) -> Bool { @bench.lamp == :off and @bench.shutter == :closed }
 
 // How far a curve is from the root's true reflectance at its worst point, in ten-thousandths.
-pub fn Rig.worst_error(self, curve: Curve) -> F64 {
+pub fn Rig.worst_error(self, curve: Curve, carotene: F64 = 0.8) -> F64 {
   var worst = 0.0
   for pixel, point in curve.reflectance {
     value = point else continue
-    worst = max(worst, (F64(value) - 10_000.0 * yellow_root(@bench.wavelength(pixel))).abs())
+    truth = simulator.root_reflectance(@bench.wavelength(pixel), carotene, 0.6)
+    worst = max(worst, (F64(value) - 10_000.0 * truth).abs())
   }
 
   worst

@@ -1,0 +1,154 @@
+// Reads spot after spot, keeping the lamp on between them.
+
+import ../instrument { Hardware, Instrument, Temperature }
+import ./asking { Answer, Ending, Next, Progress }
+import ./capture { Reading }
+import ./curve
+import ./darks { DarkTable }
+import ./lighting
+import ./reference { White }
+import ./refusal { Refusal }
+import ./settings { Drift, Settings }
+import ./sticking
+import ./summary { Spot, Summary }
+
+pub data Scan {
+  spots: List<Spot>,
+  summary: Summary?,  // It's none if no spot got a curve.
+  ending: Ending,
+}
+
+// What stays the same throughout a scan.
+pub data Scanner { hardware: Hardware, settings: Settings, white: White }
+
+// A spot whose lighting hasn't been checked for stuck pixels yet.
+type Attempt = paired(Pair) | refused(Refusal)
+data Pair { root: Reading, dark: Reading }
+
+// Why the lamp is going out.
+type Stop = idle | needs_dark(Reading) | end(Ending)
+
+pub fn Scanner.run(self, edit table: DarkTable, ask: fn(Progress) -> Answer) -> Scan {
+  var spots = List<Spot>()
+  loop {
+    refusal = if spots.last() is some(spot) { refusal_of(spot) } else { none }
+    next = @wait(Progress { spots: spots.size, refusal }, none, ask)
+    ended = if next is :end(ending) {
+      some(ending)
+    } else {
+      @light_once(edit spots, edit table, ask)
+    }
+
+    if ended is some(ending) {
+      return Scan { summary: summary.summarize(spots, @hardware.pixels), spots, ending }
+    }
+  }
+}
+
+// Adds the spots of one lighting, the first of which is ready. Returns none if the scan goes on.
+fn Scanner.light_once(
+  self,
+  edit spots: List<Spot>,
+  edit table: DarkTable,
+  ask: fn(Progress) -> Answer,
+) -> Ending? {
+  var attempts = List<Attempt>()
+  stop = lighting.lit(@hardware.warmup, () => @read_spots(edit attempts, spots.size, table, ask))
+  if stop is :needs_dark(root) { attempts.push(@pair_in_the_dark(root, edit table)) }
+
+  stuck = @find_stuck(attempts)
+  for attempt in attempts { spots.push(@judge(attempt, stuck)) }
+  if stop is :end(ending) { ending } else { none }
+}
+
+// Reads spots for as long as the lamp can stay on. Other lightings have read `earlier` of them.
+fn Scanner.read_spots(
+  self,
+  edit attempts: List<Attempt>,
+  earlier: Size,
+  table: DarkTable,
+  ask: fn(Progress) -> Answer,
+) -> Stop {
+  none_stuck = List.filled(@hardware.pixels, false)
+  loop {
+    attempt = {
+      root = @read_root()
+      at = table.find(root, @dark_reach(root.temperature)) else return :needs_dark(root)
+      Attempt.paired(Pair { root, dark: table.readings[at] })
+    } catch Refusal(refusal) {
+      Attempt.refused(refusal)
+    }
+
+    last_frame = Instrument.now()
+    refusal = refusal_of(@judge(attempt, none_stuck))
+    attempts.push(attempt)
+    if refusal is some(:needs_white(need)) { return :end(:needs_white(need)) }
+
+    match @wait(Progress { spots: earlier + attempts.size, refusal }, last_frame, ask) {
+      :spot => {}
+      :idle => return :idle
+      :end(ending) => return :end(ending)
+    }
+  }
+}
+
+fn Scanner.wait(
+  self,
+  progress: Progress,
+  last_frame: Duration?,
+  ask: fn(Progress) -> Answer,
+) -> Next {
+  asking.wait(progress, last_frame, @white, @hardware, @settings, ask)
+}
+
+fn Scanner.read_root(self) -> Reading {
+  root = capture.average(@hardware, @settings, @white.map, @white.exposure)
+  if @white.staleness(@settings, root.ended, root.temperature) is some(need) {
+    fail Refusal.needs_white(need)
+  }
+
+  root
+}
+
+// How near in temperature a dark reading has to be, for a root to need no new one.
+fn Scanner.dark_reach(self, temperature: Temperature) -> Drift {
+  min(@white.harmless_drift(temperature), @settings.max_dark_drift)
+}
+
+fn Scanner.pair_in_the_dark(self, take root: Reading, edit table: DarkTable) -> Attempt {
+  harmless = @white.harmless_drift(root.temperature)
+  at = table.choose(root, harmless, @hardware, @settings, @white.map) catch Refusal(refusal) {
+    return :refused(refusal)
+  }
+
+  :paired(Pair { root, dark: table.readings[at] })
+}
+
+// Says for each pixel whether it looks stuck for any of a lighting's spots. The light has to be
+// out.
+fn Scanner.find_stuck(self, attempts: [Attempt]) -> List<Bool> {
+  latest = sticking.check(@white, @hardware)
+  var stuck = List.filled(@hardware.pixels, false)
+  for attempt in attempts {
+    :paired(pair) = attempt else continue
+    found = sticking.find(pair.dark, latest, @white, @hardware, @settings)
+    stuck = List.filled_by(stuck.size, i => stuck[i] or found[i])
+  }
+
+  stuck
+}
+
+fn Scanner.judge(self, attempt: Attempt, stuck: [Bool]) -> Spot {
+  match attempt {
+    :paired(pair) => Spot.curve(
+      curve.make(pair.root, pair.dark, @white, stuck, @hardware)
+    ) catch refusal {
+      Spot.refused(refusal)
+    }
+    :refused(refusal) => :refused(refusal)
+  }
+}
+
+fn refusal_of(spot: Spot) -> Refusal? {
+  if spot is :refused(refusal) { refusal } else { none }
+}

@@ -1,0 +1,123 @@
+import spectrometer { Curve, Progress, Refusal, Settings }
+import spectrometer/instrument { Fault, Instrument }
+import ./operator { Step, is_near, play }
+import ./rig { Rig, gaps }
+
+fn ready_rig(settings: Settings = Settings {}) -> Rig {
+  var kit = Rig.new(settings)
+  kit.take_white()
+  kit
+}
+
+test "five spots share one warmup, and are summed up" {
+  var kit = ready_rig()
+  amounts = [0.6, 0.7, 0.8, 0.9, 1.0]
+  run = play(edit kit, amounts.flat_map(amount => [Step.carotene(amount), :ready]))
+  expect run.curves().size == 5 and run.scan.ending == :done
+  for i, curve in run.curves() {
+    expect gaps(curve).is_empty() and kit.worst_error(curve, amounts[i]) < 50.0
+  }
+
+  expect is_near(run.summary().mean[25], 3520, 50) and is_near(run.summary().spread[25], 2240, 100)
+  expect run.lightings == 1 and 2900ms <= run.lamp_time <= 3s
+}
+
+test "the lamp is first lit at \"ready\", and goes out at the idle limit" {
+  (settings, before, between, lightings, least) = each(
+    (Settings {}, 50, 5, 1, 2500ms),
+    (Settings {}, 0, 14, 1, 3400ms),
+    (Settings {}, 0, 15, 2, 5s),
+    (Settings {}, 50, 30, 2, 5s),
+    (Settings { idle_limit: 0s }, 0, 0, 2, 3500ms),
+  )
+
+  var kit = ready_rig(settings)
+  run = play(edit kit, [:not_yet(before), :ready, :not_yet(between), :ready])
+  expect run.curves().count(curve => kit.worst_error(curve) < 50.0) == 2
+  expect run.lightings == lightings and least <= run.lamp_time <= least + 100ms
+}
+
+test "the caller hears of a refused spot, which doesn't end the scan or enter its summary" {
+  var kit = ready_rig()
+  run = play(edit kit, [0.4, 1.3, 0.5, 0.01, 0.9].flat_map(share => [Step.gray(share), :ready]))
+  expect run.refusals() == [none, :saturated, none, :root_too_dark, none]
+  expect run.told() == [none, none, :saturated, none, :root_too_dark, none]
+  expect run.questions.map(progress => progress.spots) == [0, 1, 2, 3, 4, 5]
+  expect run.summary().mean.count(mean => is_near(mean, 6000, 50)) == 256
+  expect run.summary().spread.count(spread => is_near(spread, 5000, 100)) == 256
+  expect run.lightings == 1
+}
+
+test "spots stay accurate as the sensor warms, until the reference is left behind" {
+  var kit = ready_rig()
+  temperatures = [i32(25_500), 26_000, 26_500, 27_500]
+  run = play(edit kit, temperatures.flat_map(next => [Step.move_to(next), :ready]))
+  expect run.refusals() == [none, none, none]
+  expect run.scan.ending == :needs_white(:temperature_changed)
+  curves = run.curves()
+  expect curves.all(curve => gaps(curve).is_empty() and kit.worst_error(curve) < 50.0)
+  for pixel, mean in run.summary().mean {
+    expect mean == (curves.filter_map(curve => curve.reflectance[pixel]).sum() + 1) / 3
+  }
+}
+
+test "a pixel that sticks has no number in any spot of its lighting" {
+  var kit = ready_rig()
+  run = play(edit kit, [:ready, :ready, :stick(25, 9000), :ready])
+  expect run.lightings == 1 and run.curves().count(curve => gaps(curve) == [25]) == 3
+  mean = Curve { ..run.curves()[0], reflectance: run.summary().mean }
+  expect gaps(mean) == [25] and kit.worst_error(mean) < 50.0
+  expect run.summary().spread[25] is none
+}
+
+test "it keeps its number in the spots of an earlier lighting" {
+  var kit = ready_rig()
+  run = play(edit kit, [:ready, :not_yet(20), :stick(25, 9000), :ready])
+  expect run.curves().map(gaps) == [[], [25]]
+  expect run.summary().mean[25] is none
+}
+
+test "an operator who walks away costs little lamp time, and the scan keeps its spot" {
+  var kit = ready_rig()
+  run = play(edit kit, [:ready, :not_yet(1_000_000)])
+  expect run.scan.ending == :needs_white(:too_old) and run.lamp_time < 3400ms
+  expect run.curves().map(curve => curve.reflectance) == [run.summary().mean]
+  expect run.summary().spread.count(spread => spread == 0) == 256
+  with Instrument = edit kit.bench {
+    expect kit.driver.scan(_ => panic("it asked")) fails Refusal.needs_white(:too_old)
+  }
+}
+
+test "\"done\" at once gives no spots, no summary and no lamp time" {
+  var kit = ready_rig()
+  run = play(edit kit, [])
+  expect run.scan.spots.is_empty() and run.scan.summary is none and run.scan.ending == :done
+  expect run.lightings == 0 and run.lamp_time == 0s
+}
+
+test "\"ready\" for ever fills the scan on one lighting, whether or not its spots are refused" {
+  var kit = ready_rig()
+  (sample, curves) = each((Step.carotene(0.8), 64), (Step.gray(1.3), 0))
+  run = play(edit kit, [sample] + List.filled(100, Step.ready))
+  expect run.scan.spots.size == 64 and run.curves().size == curves
+  expect run.scan.ending == :full and run.questions.size == 64
+  expect run.lightings == 1 and run.lamp_time < 19_500ms
+}
+
+test "a fault in a frame of the second spot fails the scan, and the next one works" {
+  var kit = ready_rig()
+  call = kit.bench.calls + 38
+  kit.bench.failing_calls = [call]
+  expect play(edit kit, [:ready, :ready]) fails Fault { code: call }
+  expect kit.is_dark()
+  expect play(edit kit, [:ready, :ready]).curves().size == 2
+}
+
+test "if every pixel sticks, each spot is refused for that, whatever the caller was told" {
+  var kit = ready_rig()
+  level = each(u16(9000), 0)
+  for pixel in 0..256 { kit.bench.defects[pixel] = :stuck(level) }
+  run = play(edit kit, [:ready, :ready])
+  expect run.told()[1] == if level == 0 { some(Refusal.root_too_dark) } else { none }
+  expect run.refusals() == [:no_usable_pixels, :no_usable_pixels] and run.scan.summary is none
+}
