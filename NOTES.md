@@ -58,7 +58,8 @@ A root here is a single measurement or a spot of a scan.
 - A full table drops its oldest reading. A new white reference starts the table afresh, with its own
   dark reading, since a pixel may have been faulty in the others without ever being mapped.
 - Before a scan lights the lamp, it takes a dark reading if the present temperature calls for one.
-  That ages the reference. If it's refused, the spot is read all the same.
+  That ages the reference. If it's saturated, and the table has none within `max_dark_drift`, the spot
+  is refused without lighting the lamp.
 - A spot that still needs a dark reading after its frames ends its lighting, and gets one as a single
   measurement does.
 - The shutter stays open between the spots of a lighting.

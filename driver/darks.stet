@@ -1,6 +1,6 @@
 // Tracks dark current, by a small table of readings that were taken with the lamp off.
 
-import ../instrument { Hardware }
+import ../instrument { Exposure, Hardware, Temperature }
 import ./capture { Reading }
 import ./lighting
 import ./pixels { Pixel }
@@ -56,6 +56,18 @@ pub fn DarkTable.find(self, lit: Reading, max_drift: Drift) -> Size? {
   best
 }
 
+// Whether it has a reading that would suit a lit one, if that were taken in these conditions.
+pub fn DarkTable.covers(
+  self,
+  exposure: Exposure,
+  temperature: Temperature,
+  max_drift: Drift,
+) -> Bool {
+  @readings.any(dark => {
+    dark.exposure == exposure and (Int(dark.temperature) - temperature).abs() <= max_drift
+  })
+}
+
 // Adds a reading, in place of the oldest if the table is full, and returns its position.
 pub fn DarkTable.store(edit self, take dark: Reading, capacity: TableSize) -> Size {
   claim if old @readings.size <= capacity { @readings.size <= capacity }
@@ -95,10 +107,19 @@ pub fn take_for(lit: Reading, hardware: Hardware, settings: Settings, map: [Pixe
       or (last capture.average returned dark and not is_match(lit, dark, settings))
   }
 
-  lighting.darken()
-  dark = capture.average(hardware, settings, map, lit.exposure)
+  dark = take_at(lit.exposure, hardware, settings, map)
   if not suits(dark, lit, settings.max_dark_drift) { fail Refusal.unsteady_temperature }
   dark
+}
+
+pub fn take_at(
+  exposure: Exposure,
+  hardware: Hardware,
+  settings: Settings,
+  map: [Pixel],
+) -> Reading {
+  lighting.darken()
+  capture.average(hardware, settings, map, exposure)
 }
 
 // Returns the part of each pixel's mean that came from light. Noise can make that negative.

@@ -52,6 +52,14 @@ fn Scanner.light_once(
   edit table: DarkTable,
   ask: fn(Progress) -> Answer,
 ) -> Ending? {
+  @prepare_dark(edit table) catch Refusal(refusal) {
+    spots.push(:refused(refusal))
+    return none
+  }
+
+  // A dark reading takes time, so the reference may not last any more.
+  if reference.need_now(@white, @hardware, @settings) is some(need) { return :needs_white(need) }
+
   var attempts = List<Attempt>()
   stop = lighting.lit(@hardware.warmup, () => @read_spots(edit attempts, spots.size, table, ask))
   if stop is :needs_dark(root) { attempts.push(@pair_in_the_dark(root, edit table)) }
@@ -113,6 +121,20 @@ fn Scanner.read_root(self) -> Reading {
 // How near in temperature a dark reading has to be, for a root to need no new one.
 fn Scanner.dark_reach(self, temperature: Temperature) -> Drift {
   min(@white.harmless_drift(temperature), @settings.max_dark_drift)
+}
+
+// Takes any dark reading that the next spot is going to need, so that the lamp needn't go out for
+// it.
+fn Scanner.prepare_dark(self, edit table: DarkTable) {
+  temperature = Instrument.temperature()
+  if table.covers(@white.exposure, temperature, @dark_reach(temperature)) { return }
+  dark = darks.take_at(@white.exposure, @hardware, @settings, @white.map) catch Refusal(refusal) {
+    // If the settings allow an old reading, failing to better it doesn't cost the spot its curve.
+    if table.covers(@white.exposure, temperature, @settings.max_dark_drift) { return }
+    fail refusal
+  }
+
+  _ = table.store(dark, @settings.dark_readings)
 }
 
 fn Scanner.pair_in_the_dark(self, take root: Reading, edit table: DarkTable) -> Attempt {

@@ -9,8 +9,9 @@ fn ready_rig(settings: Settings = Settings {}) -> Rig {
   kit
 }
 
-test "five spots share one warmup, and are summed up" {
+test "five spots share one warmup, even if they need a new dark reading, and are summed up" {
   var kit = ready_rig()
+  kit.bench.sensor_temperature = each(25_000, 26_000)
   amounts = [0.6, 0.7, 0.8, 0.9, 1.0]
   run = play(edit kit, amounts.flat_map(amount => [Step.carotene(amount), :ready]))
   expect run.curves().size == 5 and run.scan.ending == :done
@@ -120,4 +121,30 @@ test "if every pixel sticks, each spot is refused for that, whatever the caller 
   run = play(edit kit, [:ready, :ready])
   expect run.told()[1] == if level == 0 { some(Refusal.root_too_dark) } else { none }
   expect run.refusals() == [:no_usable_pixels, :no_usable_pixels] and run.scan.summary is none
+}
+
+test "a dark reading that's only wanted for accuracy costs no warmup either" {
+  var kit = Rig.new(Settings { dark_readings: each(1, 16) })
+  kit.bench.brightness = 0.05
+  kit.bench.sensor_temperature = 55_000
+  kit.take_white()
+  run = play(edit kit, [:move_to(54_800), :ready, :ready, :ready])
+  expect run.lightings == 1
+  expect run.curves().count(curve => gaps(curve).is_empty() and kit.worst_error(curve) < 100.0) == 3
+}
+
+test "a spot that can't have a dark reading is refused before the lamp is lit" {
+  var kit = ready_rig()
+  run = play(edit kit, [:move_to(26_000), :stick(9, 65_000), :ready, :recover(9), :ready, :ready])
+  expect run.refusals() == [:saturated, none, none] and run.told()[1] == :saturated
+  expect run.lightings == 1 and run.lamp_time < 2100ms
+}
+
+test "the lamp isn't lit if the dark reading has used up the reference's time" {
+  var kit = ready_rig()
+  white = kit.driver.white else panic("there's a white reference")
+  kit.bench.pass_time(white.taken_at + 10m - 1500ms - 20 * white.exposure - kit.bench.clock)
+  run = play(edit kit, [:move_to(26_000), :ready])
+  expect run.questions.size == 1 and run.scan.ending == :needs_white(:too_old)
+  expect run.scan.spots.is_empty() and run.lightings == 0
 }
