@@ -148,3 +148,41 @@ test "the lamp isn't lit if the dark reading has used up the reference's time" {
   expect run.questions.size == 1 and run.scan.ending == :needs_white(:too_old)
   expect run.scan.spots.is_empty() and run.lightings == 0
 }
+
+test "a spot whose reference is left behind during its frames is refused, and ends the scan" {
+  var kit = ready_rig()
+  kit.bench.warming_per_frame = 1
+  run = play(edit kit, [:move_to(26_960), :ready, :ready, :ready])
+  expect run.refusals() == [none, :needs_white(:temperature_changed)]
+  expect run.scan.ending == :needs_white(:temperature_changed) and run.questions.size == 2
+}
+
+test "a spot whose temperature runs away from any dark reading is refused, and the scan goes on" {
+  var kit = ready_rig(Settings { max_white_drift: 5000 })
+  kit.bench.warming_per_frame = 20
+  run = play(edit kit, [:ready, :ready])
+  expect run.refusals() == [:unsteady_temperature, :unsteady_temperature]
+  expect run.told()[1..] == run.refusals() and run.scan.ending == :done
+}
+
+test "a pixel that was only stuck in one of a lighting's dark readings has no number in any spot" {
+  var kit = ready_rig()
+  run = play(edit kit, [
+    :move_to(26_000),
+    :stick(25, 9000),
+    :ready,
+    :recover(25),
+    :move_to(25_000),
+    :ready,
+  ])
+  expect run.lightings == 1 and run.curves().map(gaps) == [[25], [25]]
+}
+
+test "glints and mapped pixels stay out of a scan's curves" {
+  var kit = Rig.new()
+  kit.bench.defects = Map.of_pairs([(7, :stuck(65_000)), (90, :weak(0.1)), (140, :leaky(50.0))])
+  kit.take_white()
+  kit.bench.glint_every = 4
+  curves = play(edit kit, [:ready, :ready]).curves()
+  expect curves.count(curve => gaps(curve) == [7, 90, 140] and kit.worst_error(curve) < 50.0) == 2
+}

@@ -1,0 +1,130 @@
+// Scans with generated scripts, and with a fault at each call.
+
+import spectrometer { Ending, Refusal, Settings }
+import spectrometer/instrument { Fault, Hardware, Instrument }
+import spectrometer/simulator
+import ./operator { Step, is_near, play }
+import ./rig { Rig }
+
+// A saturated spot takes three frames here, as a good one does.
+fn small_rig(idle_limit: Duration = 250ms) -> Rig {
+  settings = Settings { frames: 2, spare_frames: 1, dark_readings: each(1, 3), idle_limit }
+  var kit = Rig.new(settings, Hardware { ..simulator.hardware, pixels: 20 })
+  kit.bench.noise = 0.0
+  kit.take_white()
+  kit
+}
+
+table Sample | percent: Int {
+  black      | 1
+  dull       | 20
+  pale       | 90
+  glossy     | 130
+}
+
+table refusal_for(sample: Sample) -> Refusal? {
+  :black  => :root_too_dark
+  :glossy => :saturated
+  else    => none
+}
+
+type Waits = Int where 0 <= it <= 5
+type Warmer = Int where -2100 <= it <= 2100
+type Position = Int where 0 <= it < 20
+type Milliseconds = Int where 0 <= it <= 450
+
+// What the operator does before one spot.
+data Turn { sample: Sample, waits: Waits, warmer: Warmer?, sticks: Position? }
+type Turns = List<Turn> where it.size <= 10
+
+fn Turn.steps(self) -> List<Step> {
+  var steps: List<Step> = [:not_yet(@waits), :gray(F64(@sample.percent) / 100.0)]
+  if @warmer is some(warmer) { steps.push(:move_to(i32(25_000 + warmer))) }
+  if @sticks is some(pixel) { steps.push(:stick(pixel, 9000)) }
+  steps + [:ready]
+}
+
+test "whatever happens between spots, each gets its own true curve or refusal" (turns: Turns) {
+  var kit = small_rig()
+  run = play(edit kit, turns.flat_map(turn => turn.steps()))
+  stale = turns.find_where(turn => turn.warmer is some(warmer) and warmer.abs() > 2000)
+  kept = turns[..stale else turns.size]
+  ending: Ending = if stale is none { :done } else { :needs_white(:temperature_changed) }
+  expect run.scan.ending == ending and run.refusals() == kept.map(turn => refusal_for(turn.sample))
+  for progress in run.questions {
+    expect progress.refusal
+      == if progress.spots > 0 { run.refusals()[progress.spots - 1] } else { none }
+  }
+
+  for at, spot in run.scan.spots {
+    :curve(curve) = spot else continue
+    for pixel, point in curve.reflectance {
+      if kept[..=at].any(turn => turn.sticks == pixel) {
+        expect point is none
+      } else if point is none {
+        expect turns.any(turn => turn.sticks == pixel)
+      } else {
+        expect is_near(point, 100 * kept[at].sample.percent, 10)
+      }
+    }
+  }
+}
+
+test "at a steady temperature, only the idle limit costs another warmup" (
+  turns: Turns,
+  warmer: Warmer,
+  limit: Milliseconds,
+) {
+  var kit = small_rig(limit * 1ms)
+  exposure = kit.driver.white?.exposure else panic("there's a white reference")
+  steady = turns.flat_map(turn => Turn { ..turn, warmer: none }.steps())
+  run = play(edit kit, [Step.move_to(i32(25_000 + warmer))] + steady)
+
+  var lightings = 0, lamp_time = 0s
+  for at, turn in turns {
+    if warmer.abs() > 2000 { break }
+    if at == 0 or 100 * turn.waits >= limit { lightings += 1 }
+    if at > 0 { lamp_time += min(turn.waits, limit.ceil_div(100)) * 100ms }
+    lamp_time += 3 * exposure
+  }
+
+  expect run.lightings == lightings and run.lamp_time == lamp_time + lightings * 1500ms
+}
+
+test "whichever call fails, the scan fails with the light out, and the next one works" {
+  // It takes dark readings before and after a lighting, refuses a spot and lets the lamp idle.
+  script: List<Step> = [
+    :move_to(25_500),
+    :ready,
+    :gray(1.3),
+    :ready,
+    :gray(0.5),
+    :move_to(26_000),
+    :ready,
+    :ready,
+    :not_yet(4),
+    :ready,
+  ]
+  start = small_rig()
+  var healthy = copy start
+  expect play(edit healthy, script).lightings == 3
+
+  for call in start.bench.calls + 1..=healthy.bench.calls {
+    var kit = copy start
+    kit.bench.failing_calls = [call]
+    expect play(edit kit, script) fails Fault { code: call }
+    expect kit.is_dark()
+    expect play(edit kit, script).refusals() == [none, :saturated, none, none, none]
+  }
+}
+
+test "a scan with no reference asks nothing, but puts out a lamp that was left on" {
+  var kit = Rig.new()
+  with Instrument = edit kit.bench {
+    Instrument.set_lamp(:on)
+    Instrument.set_shutter(:open)
+    expect kit.driver.scan(_ => panic("it asked")) fails Refusal.needs_white(:missing)
+  }
+
+  expect kit.is_dark()
+}
