@@ -139,19 +139,12 @@ pub fn Driver.white_need(self) -> WhiteNeed? fails Fault uses Instrument {
   reference.need_now(white, @hardware, @settings)
 }
 
-// By the latest readings of the clock and the thermometer.
 spec fn Driver.white_is_fresh(self) -> Bool {
-  @white is some(white)
-    and last Instrument.now returned now
-    and 0 <= now.micros() - white.taken_at.micros() <= @settings.max_white_age.micros()
-    and last Instrument.temperature returned temperature
-    and -@settings.max_white_drift <= temperature - white.temperature <= @settings.max_white_drift
+  @white is some(white) and reference.is_fresh(white, @settings)
 }
 
 spec fn Driver.white_will_last(self) -> Bool {
-  @white is some(white)
-    and last Instrument.now returned now
-    and reference.will_last(white.taken_at, white.exposure, now, @hardware, @settings)
+  @white is some(white) and reference.has_time_left(white, @hardware, @settings)
 }
 
 // The settings allow this dark reading, and it's too near the root in temperature to spoil its

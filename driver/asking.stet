@@ -1,6 +1,7 @@
 // Waits for the next spot of a scan, by asking the caller.
 
 import ../instrument { Hardware, Instrument }
+import ./faults { has_faulted }
 import ./reference { White }
 import ./refusal { Refusal, WhiteNeed }
 import ./settings { Settings }
@@ -18,6 +19,17 @@ pub type Answer = ready | not_yet | done
 pub type Ending = done | full | needs_white(WhiteNeed)
 pub type Next = spot | idle | end(Ending)
 
+// The latest answer was "ready", and the caller knew that this many spots had been read.
+pub spec fn is_ready(spots: Int) -> Bool {
+  last question(told, _) returned :ready and told.spots == spots
+}
+
+// By the latest reading of the clock.
+pub spec fn is_within_limit(last_frame: Duration, settings: Settings) -> Bool {
+  last Instrument.now returned now
+    and 0 <= now.micros() - last_frame.micros() < settings.idle_limit.micros()
+}
+
 // If the lamp is burning, `last_frame` is when the latest spot's frames ended.
 pub fn wait(
   progress: Progress,
@@ -27,14 +39,55 @@ pub fn wait(
   settings: Settings,
   ask: fn(Progress) -> Answer,
 ) -> Next {
+  claim fails == has_faulted()
+
+  // The caller is only asked for a spot that could be read.
+  claim before question(told, _) {
+    told == progress and progress.spots < 64 and reference.will_do(white, hardware, settings)
+  }
+
+  // "Not yet" is followed by a pause of 100 ms, and nothing else is.
+  claim before Instrument.pause(time) { time == 100ms and last question returned :not_yet }
+  claim before question(_, _) { Instrument.pause.calls.size == question.calls.size }
+
+  // While the lamp burns, each pause follows a reading of the clock that's short of the idle limit.
+  claim before Instrument.pause(_) {
+    after Instrument.pause(_) returned _ { Instrument.now returned _ }
+  }
+
+  claim before Instrument.pause(_) {
+    if last_frame is some(since) { is_within_limit(since, settings) }
+  }
+
+  claim before question(_, _) {
+    if last_frame is some(since) { is_within_limit(since, settings) }
+  }
+
+  claim if succeeds {
+    match result {
+      :spot => progress.spots < 64
+        and is_ready(progress.spots)
+        and reference.will_do(white, hardware, settings)
+      :idle =>
+        progress.spots < 64 and last_frame is some(since) and not is_within_limit(since, settings)
+      :end(:done) => last question returned :done
+      :end(:full) => progress.spots >= 64
+      :end(:needs_white(need)) => not reference.will_do(white, hardware, settings)
+        and last White.need returned found
+        and found == need
+    }
+  }
+
   if progress.spots >= max_spots { return :end(:full) }
   loop {
-    if reference.need_now(white, hardware, settings) is some(need) {
+    temperature = Instrument.temperature()
+    now = Instrument.now()
+    if white.need(hardware, settings, now, temperature) is some(need) {
       return :end(:needs_white(need))
     }
 
-    if last_frame is some(since) and has_idled(since, Instrument.now(), settings) { return :idle }
-    match ask(progress) {
+    if last_frame is some(since) and has_idled(since, now, settings) { return :idle }
+    match question(progress, ask) {
       :ready => break
       :not_yet => Instrument.pause(between_questions)
       :done => return :end(:done)
@@ -48,6 +101,9 @@ pub fn wait(
     :spot
   }
 }
+
+// Claims can name this function's calls, and not a closure's.
+pub fn question(progress: Progress, ask: fn(Progress) -> Answer) -> Answer { ask(progress) }
 
 // If the clock has gone backward, the lamp may have burned for any time.
 fn has_idled(since: Duration, now: Duration, settings: Settings) -> Bool {

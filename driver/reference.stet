@@ -201,6 +201,23 @@ pub spec fn will_last(
     <= taken_at.micros() + settings.max_white_age.micros()
 }
 
+// By the latest readings of the clock and the thermometer.
+pub spec fn is_fresh(white: White, settings: Settings) -> Bool {
+  last Instrument.now returned now
+    and 0 <= now.micros() - white.taken_at.micros() <= settings.max_white_age.micros()
+    and last Instrument.temperature returned temperature
+    and -settings.max_white_drift <= temperature - white.temperature <= settings.max_white_drift
+}
+
+pub spec fn has_time_left(white: White, hardware: Hardware, settings: Settings) -> Bool {
+  last Instrument.now returned now
+    and will_last(white.taken_at, white.exposure, now, hardware, settings)
+}
+
+pub spec fn will_do(white: White, hardware: Hardware, settings: Settings) -> Bool {
+  is_fresh(white, settings) and has_time_left(white, hardware, settings)
+}
+
 spec fn fills(levels: [i32], map: [Pixel], quarters: Int, hardware: Hardware) -> Bool {
   levels.size == map.size and any i in 0..map.size {
     map[i] is :working and 4 * levels[i] >= quarters * 256 * hardware.saturation
