@@ -296,6 +296,39 @@ pub fn Driver.measure(edit self) -> Curve fails Fault | Refusal uses Instrument 
 // to answer at once, since the lamp may be burning.
 pub fn Driver.scan(edit self, ask: fn(Progress) -> Answer) -> Scan fails Fault | Refusal
     uses Instrument {
+  claim @white == old @white
+  claim (fails Fault) == has_faulted()
+  claim before Instrument.set_exposure(exposure) { capture.is_allowed(exposure, old @hardware) }
+
+  // It's only refused for its reference, and before anything is asked.
+  claim if fails Refusal(_) {
+    last Driver.white_need returned some(_) and asking.question never called
+  }
+
+  // The lamp is only lit for a spot that's ready, while the reference is fresh.
+  claim before Instrument.set_lamp(lamp) { lamp is :off or last asking.question returned :ready }
+  claim before Instrument.set_lamp(lamp) { lamp is :off or (old self).white_is_fresh() }
+  claim before Instrument.set_lamp(lamp) { lamp is :off or (old self).white_will_last() }
+  claim lighting.is_put_out()
+  claim fails Fault or lighting.is_dark()
+  claim before Instrument.read_frame(_) { lighting.is_steady(old @hardware.warmup) }
+
+  // Frames are taken at the reference's exposure, and judged by its map.
+  claim before capture.average(hardware, settings, map, exposure) {
+    old @white is some(white)
+      and hardware == old @hardware
+      and settings == old @settings
+      and map == white.map
+      and exposure == white.exposure
+  }
+
+  claim never uses accumulator.Accumulator.offer except [capture.average]
+
+  // Spots are read in the light. Dark readings, and checks for stuck pixels, are made in the dark.
+  claim before Scanner.read_root(_) { lighting.is_shining() }
+  claim before sticking.check(_, _) { lighting.is_dark() }
+  claim before DarkTable.store(_, _, capacity) { capacity == old @settings.dark_readings }
+
   lighting.darken()  // An earlier call may have left a lamp that wouldn't obey.
   if @white_need() is some(need) { fail Refusal.needs_white(need) }
 

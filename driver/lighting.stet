@@ -38,6 +38,10 @@ pub spec fn is_put_out() -> Bool {
     and (after Instrument.set_shutter(to) failed _ { to is :closed or insisted_on_shutter() })
 }
 
+pub spec fn is_untouched() -> Bool {
+  Instrument.set_lamp never called and Instrument.set_shutter never called
+}
+
 // It obeyed, or else it was told twice.
 spec fn insisted_on_lamp() -> Bool {
   Instrument.set_lamp(:off) returned _ or Instrument.set_lamp(:off).calls.size >= 2

@@ -1,10 +1,11 @@
 // Reads spot after spot, keeping the lamp on between them.
 
-import ../instrument { Hardware, Instrument, Temperature }
+import ../instrument { Fault, Hardware, Instrument, Temperature }
 import ./asking { Answer, Ending, Next, Progress }
 import ./capture { Reading }
 import ./curve
 import ./darks { DarkTable }
+import ./faults { has_faulted }
 import ./lighting
 import ./reference { White }
 import ./refusal { Refusal }
@@ -28,7 +29,15 @@ data Pair { root: Reading, dark: Reading }
 // Why the lamp is going out.
 type Stop = idle | needs_dark(Reading) | end(Ending)
 
+// What the driver needs of its table.
+spec fn Scanner.is_sound(self, table: DarkTable) -> Bool {
+  table.readings.size <= @settings.dark_readings
+    and every dark in table.readings { dark.is_clean(@white.map, @hardware.saturation) }
+}
+
 pub fn Scanner.run(self, edit table: DarkTable, ask: fn(Progress) -> Answer) -> Scan {
+  claim if @is_sound(old table) { @is_sound(table) }
+
   var spots = List<Spot>()
   loop {
     refusal = if spots.last() is some(spot) { refusal_of(spot) } else { none }
@@ -52,6 +61,11 @@ fn Scanner.light_once(
   edit table: DarkTable,
   ask: fn(Progress) -> Answer,
 ) -> Ending? {
+  claim fails == has_faulted()
+  claim lighting.is_untouched() or lighting.is_put_out()
+  claim fails or lighting.is_untouched() or lighting.is_dark()
+  claim if @is_sound(old table) { @is_sound(table) }
+
   @prepare_dark(edit table) catch Refusal(refusal) {
     spots.push(:refused(refusal))
     return none
@@ -77,6 +91,8 @@ fn Scanner.read_spots(
   table: DarkTable,
   ask: fn(Progress) -> Answer,
 ) -> Stop {
+  claim fails == has_faulted()
+
   none_stuck = List.filled(@hardware.pixels, false)
   loop {
     attempt = {
@@ -149,6 +165,8 @@ fn Scanner.pair_in_the_dark(self, take root: Reading, edit table: DarkTable) -> 
 // Says for each pixel whether it looks stuck for any of a lighting's spots. The light has to be
 // out.
 fn Scanner.find_stuck(self, attempts: [Attempt]) -> List<Bool> {
+  claim fails == has_faulted()
+
   latest = sticking.check(@white, @hardware)
   var stuck = List.filled(@hardware.pixels, false)
   for attempt in attempts {
