@@ -292,6 +292,14 @@ pub fn Driver.measure(edit self) -> Curve fails Fault | Refusal uses Instrument 
   curve.make(lit, dark, white, stuck, @hardware)
 }
 
+// It's the latest reading of the clock, and there's been no pause or question since the last frame.
+spec fn is_just_after_frames(time: Duration) -> Bool {
+  last Instrument.now returned now
+    and now == time
+    and (after Instrument.pause(_) returned _ { Instrument.read_frame returned _ })
+    and (after asking.question(_, _) returned _ { Instrument.read_frame returned _ })
+}
+
 // Measures spot after spot of a root, and sums them up. It calls `ask` before each spot, which has
 // to answer at once, since the lamp may be burning.
 pub fn Driver.scan(edit self, ask: fn(Progress) -> Answer) -> Scan fails Fault | Refusal
@@ -313,6 +321,18 @@ pub fn Driver.scan(edit self, ask: fn(Progress) -> Answer) -> Scan fails Fault |
   claim fails Fault or lighting.is_dark()
   claim before Instrument.read_frame(_) { lighting.is_steady(old @hardware.warmup) }
 
+  // With the lamp on, it only waits within the idle limit, counted from just after a spot's frames.
+  claim never uses Instrument.pause except [lighting.lit, asking.wait]
+  claim never uses asking.question except [asking.wait]
+  claim before asking.wait(_, last_frame, _, _, settings, _) {
+    settings == old @settings
+      and if last_frame is some(time) { is_just_after_frames(time) } else { lighting.is_dark() }
+  }
+
+  claim before Instrument.pause(wait) {
+    last asking.question returned :not_yet or lighting.is_new_warmup(wait, old @hardware.warmup)
+  }
+
   // Frames are taken at the reference's exposure, and judged by its map.
   claim before capture.average(hardware, settings, map, exposure) {
     old @white is some(white)
@@ -325,9 +345,50 @@ pub fn Driver.scan(edit self, ask: fn(Progress) -> Answer) -> Scan fails Fault |
   claim never uses accumulator.Accumulator.offer except [capture.average]
 
   // Spots are read in the light. Dark readings, and checks for stuck pixels, are made in the dark.
-  claim before Scanner.read_root(_) { lighting.is_shining() }
+  claim before Scanner.read_root(_, _) { lighting.is_shining() }
   claim before sticking.check(_, _) { lighting.is_dark() }
   claim before DarkTable.store(_, _, capacity) { capacity == old @settings.dark_readings }
+  claim every dark in @dark_table.readings { darks.is_kept_or_taken(dark, old @dark_table) }
+
+  // A spot's frames come after its own "ready", and the check for stuck pixels after all of them.
+  claim before Scanner.read_root(scanner, position) {
+    asking.is_ready(position) and old @white == scanner.white and old @settings == scanner.settings
+  }
+
+  claim before sticking.find(_, used, _, _, _) {
+    last sticking.check returned latest
+      and latest == used
+      and after Scanner.read_root(_, _) returned _ { sticking.check returned _ }
+  }
+
+  // Each curve is made as a single measurement's is, from its own spot's frames.
+  claim before curve.make(_, _, white, _, hardware) {
+    old @white == white and old @hardware == hardware
+  }
+
+  claim if succeeds {
+    @white is some(white) and every at, spot in result.spots {
+      Scanner { hardware: @hardware, settings: @settings, white }.is_made_right(
+        at,
+        spot,
+        old @dark_table,
+      )
+    }
+  }
+
+  claim if succeeds {
+    @white is some(white) and every spot in result.spots {
+      if spot is :curve(made) { curve.is_usable(made, white) }
+    }
+  }
+
+  claim if succeeds {
+    summary.sums_up(result.summary, result.spots, @hardware.pixels)
+  }
+
+  claim if succeeds {
+    result.spots.size <= 64 and asking.has_ended(result.ending, result.spots.size)
+  }
 
   lighting.darken()  // An earlier call may have left a lamp that wouldn't obey.
   if @white_need() is some(need) { fail Refusal.needs_white(need) }

@@ -24,6 +24,15 @@ pub spec fn is_ready(spots: Int) -> Bool {
   last question(told, _) returned :ready and told.spots == spots
 }
 
+// That's a true reason to end a scan that has this many spots.
+pub spec fn has_ended(ending: Ending, spots: Int) -> Bool {
+  match ending {
+    :done => last question returned :done
+    :full => spots >= 64
+    :needs_white(need) => last White.staleness returned found and found == need
+  }
+}
+
 // By the latest reading of the clock.
 pub spec fn is_within_limit(last_frame: Duration, settings: Settings) -> Bool {
   last Instrument.now returned now
@@ -70,12 +79,12 @@ pub fn wait(
         and reference.will_do(white, hardware, settings)
       :idle =>
         progress.spots < 64 and last_frame is some(since) and not is_within_limit(since, settings)
-      :end(:done) => last question returned :done
-      :end(:full) => progress.spots >= 64
-      :end(:needs_white(need)) => not reference.will_do(white, hardware, settings)
-        and last White.need returned found
-        and found == need
+      :end(ending) => has_ended(ending, progress.spots)
     }
+  }
+
+  claim if succeeds and result is :end(:needs_white(_)) {
+    not reference.will_do(white, hardware, settings)
   }
 
   if progress.spots >= max_spots { return :end(:full) }

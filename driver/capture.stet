@@ -118,6 +118,7 @@ pub fn average(
   claim before Accumulator.mean(averaged) { averaged.frames == settings.frames }
   claim if succeeds { last Accumulator.mean returned mean and mean == result.mean }
   claim Instrument.read_frame.calls.size <= 1 + settings.frames + settings.spare_frames
+  claim fails Fault or Instrument.read_frame returned _
 
   // It's only refused once every spare has been used.
   claim if fails Refusal {

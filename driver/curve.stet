@@ -56,6 +56,19 @@ pub spec fn is_blank(points: [Int?]) -> Bool {
   every point in points { point is none }
 }
 
+// It has numbers, which aren't mostly dark, and none is of a pixel that's mapped as faulty.
+pub spec fn is_usable(curve: Curve, white: White) -> Bool {
+  not is_blank(curve.reflectance)
+    and not is_mostly_dark(curve.reflectance)
+    and curve.reflectance.size == white.map.size
+    and every i in 0..white.map.size { white.map[i] is :working or curve.reflectance[i] is none }
+}
+
+pub spec fn lacks_all(curve: Curve, stuck: [Bool]) -> Bool {
+  stuck.size == curve.reflectance.size
+    and every i in 0..stuck.size { not stuck[i] or curve.reflectance[i] is none }
+}
+
 pub fn make(
   root: Reading,
   dark: Reading,
@@ -63,6 +76,13 @@ pub fn make(
   stuck: [Bool],
   hardware: Hardware,
 ) -> Curve {
+  claim if succeeds { is_made_of(result, root, dark, white, stuck, hardware) }
+  claim if succeeds {
+    result.exposure == root.exposure and result.temperature == root.temperature
+  }
+
+  claim if succeeds { is_usable(result, white) and lacks_all(result, stuck) }
+
   light = darks.subtract(root, dark)
   points = reflectance(light, white.light, white.map, stuck, reference.usable_light(hardware))
   if points.all(point => point is none) { fail Refusal.no_usable_pixels }

@@ -19,6 +19,11 @@ pub spec fn is_match(lit: Reading, dark: Reading, settings: Settings) -> Bool {
     and -settings.max_dark_drift <= lit.temperature - dark.temperature <= settings.max_dark_drift
 }
 
+// It's in the table, or this call has taken it.
+pub spec fn is_kept_or_taken(dark: Reading, table: DarkTable) -> Bool {
+  table.readings.has(dark) or any take_at returned taken { taken == dark }
+}
+
 pub spec fn distance(lit: Reading, dark: Reading) -> Int {
   max(lit.temperature - dark.temperature, dark.temperature - lit.temperature)
 }
@@ -118,6 +123,9 @@ pub fn take_at(
   settings: Settings,
   map: [Pixel],
 ) -> Reading {
+  claim before capture.average(_, _, _, _) { lighting.is_dark() }
+  claim if succeeds { capture.is_average(0, result) }
+
   lighting.darken()
   capture.average(hardware, settings, map, exposure)
 }

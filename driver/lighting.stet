@@ -20,6 +20,13 @@ pub spec fn is_only_warmup(wait: Duration, warmup: Duration) -> Bool {
   wait == warmup and Instrument.pause never called
 }
 
+// The lamp has been lit since any earlier pause or frame.
+pub spec fn is_new_warmup(wait: Duration, warmup: Duration) -> Bool {
+  wait == warmup
+    and (after Instrument.pause(_) returned _ { Instrument.set_lamp(:on) returned _ })
+    and (after Instrument.read_frame(_) returned _ { Instrument.set_lamp(:on) returned _ })
+}
+
 pub spec fn is_shining() -> Bool {
   last Instrument.set_lamp(lamp) returned _
     and lamp is :on

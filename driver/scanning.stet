@@ -35,11 +35,61 @@ spec fn Scanner.is_sound(self, table: DarkTable) -> Bool {
     and every dark in table.readings { dark.is_clean(@white.map, @hardware.saturation) }
 }
 
+// It's what was read for the spot at this position.
+spec fn is_root_of(position: Int, root: Reading) -> Bool {
+  any Scanner.read_root(_, at) returned reading { at == position and reading == root }
+}
+
+// It suits the root, and was in the table or has been taken since.
+spec fn Scanner.is_dark_for(self, root: Reading, dark: Reading, table: DarkTable) -> Bool {
+  darks.is_match(root, dark, @settings) and darks.is_kept_or_taken(dark, table)
+}
+
+spec fn Scanner.is_paired_right(self, position: Int, attempt: Attempt, table: DarkTable) -> Bool {
+  if attempt is :paired(pair) {
+    is_root_of(position, pair.root) and @is_dark_for(pair.root, pair.dark, table)
+  }
+}
+
+// Stuck pixels were looked for with this dark reading, and all that were found are marked.
+spec fn is_checked(dark: Reading, stuck: [Bool]) -> Bool {
+  any sticking.find(checked, _, _, _, _) returned found {
+    checked == dark and marks_all(stuck, found)
+  }
+}
+
+spec fn marks_all(stuck: [Bool], found: [Bool]) -> Bool {
+  found.size == stuck.size and every i in 0..found.size {
+    if found[i] { stuck[i] }
+  }
+}
+
+// If the spot got a curve, that's made from its own frames and a dark reading that suits them.
+pub spec fn Scanner.is_made_right(self, position: Int, spot: Spot, table: DarkTable) -> Bool {
+  if spot is :curve(listed) {
+    any curve.make(root, dark, _, stuck, _) returned made {
+      made == listed
+        and curve.is_usable(made, @white)
+        and is_root_of(position, root)
+        and @is_dark_for(root, dark, table)
+        and is_checked(dark, stuck)
+    }
+  }
+}
+
 pub fn Scanner.run(self, edit table: DarkTable, ask: fn(Progress) -> Answer) -> Scan {
   claim if @is_sound(old table) { @is_sound(table) }
+  claim every dark in table.readings { darks.is_kept_or_taken(dark, old table) }
+  claim if succeeds {
+    every at, spot in result.spots { @is_made_right(at, spot, old table) }
+  }
 
   var spots = List<Spot>()
   loop {
+    invariant spots.size <= 64
+    invariant every dark in table.readings { darks.is_kept_or_taken(dark, old table) }
+    invariant every at, spot in spots { @is_made_right(at, spot, old table) }
+
     refusal = if spots.last() is some(spot) { refusal_of(spot) } else { none }
     next = @wait(Progress { spots: spots.size, refusal }, none, ask)
     ended = if next is :end(ending) {
@@ -65,6 +115,18 @@ fn Scanner.light_once(
   claim lighting.is_untouched() or lighting.is_put_out()
   claim fails or lighting.is_untouched() or lighting.is_dark()
   claim if @is_sound(old table) { @is_sound(table) }
+  claim every dark in table.readings { darks.is_kept_or_taken(dark, old table) }
+  claim spots.size >= old spots.size and spots[..old spots.size] == old spots
+  claim if old spots.size < 64 { spots.size <= 64 }
+  claim if succeeds and result is some(ending) { asking.has_ended(ending, spots.size) }
+  claim every at in old spots.size..spots.size { @is_made_right(at, spots[at], old table) }
+
+  // A pixel that's found stuck has no number in any spot of the lighting.
+  claim every at in old spots.size..spots.size {
+    if spots[at] is :curve(made) {
+      every sticking.find(_, _, _, _, _) returned found { curve.lacks_all(made, found) }
+    }
+  }
 
   @prepare_dark(edit table) catch Refusal(refusal) {
     spots.push(:refused(refusal))
@@ -79,7 +141,14 @@ fn Scanner.light_once(
   if stop is :needs_dark(root) { attempts.push(@pair_in_the_dark(root, edit table)) }
 
   stuck = @find_stuck(attempts)
-  for attempt in attempts { spots.push(@judge(attempt, stuck)) }
+  prove every i, attempt in attempts { @is_paired_right(old spots.size + i, attempt, old table) }
+  for done, attempt in attempts {
+    invariant spots.size == old spots.size + done and spots[..old spots.size] == old spots
+    invariant every at in old spots.size..spots.size { @is_made_right(at, spots[at], old table) }
+
+    spots.push(@judge(attempt, stuck))
+  }
+
   if stop is :end(ending) { ending } else { none }
 }
 
@@ -91,12 +160,19 @@ fn Scanner.read_spots(
   table: DarkTable,
   ask: fn(Progress) -> Answer,
 ) -> Stop {
+  require attempts.is_empty()
   claim fails == has_faulted()
+  claim if earlier < 64 { earlier + attempts.size <= 64 }
+  claim if succeeds and result is :end(ending) { asking.has_ended(ending, earlier + attempts.size) }
+  claim every i, attempt in attempts { @is_paired_right(earlier + i, attempt, table) }
 
   none_stuck = List.filled(@hardware.pixels, false)
   loop {
+    invariant if earlier < 64 { earlier + attempts.size < 64 }
+    invariant every i, other in attempts { @is_paired_right(earlier + i, other, table) }
+
     attempt = {
-      root = @read_root()
+      root = @read_root(proof_only(earlier + attempts.size))
       at = table.find(root, @dark_reach(root.temperature)) else return :needs_dark(root)
       Attempt.paired(Pair { root, dark: table.readings[at] })
     } catch Refusal(refusal) {
@@ -125,7 +201,15 @@ fn Scanner.wait(
   asking.wait(progress, last_frame, @white, @hardware, @settings, ask)
 }
 
-fn Scanner.read_root(self) -> Reading {
+// Claims tell one spot's reading from another's by its position in the scan.
+fn Scanner.read_root(self, _position: ProofOnly<Int>) -> Reading {
+  claim if succeeds {
+    capture.is_average(0, result) and reference.is_fresh(@white, @settings)
+  }
+
+  claim fails Fault or Instrument.read_frame returned _
+  claim never uses asking.question
+
   root = capture.average(@hardware, @settings, @white.map, @white.exposure)
   if @white.staleness(@settings, root.ended, root.temperature) is some(need) {
     fail Refusal.needs_white(need)
@@ -166,10 +250,24 @@ fn Scanner.pair_in_the_dark(self, take root: Reading, edit table: DarkTable) -> 
 // out.
 fn Scanner.find_stuck(self, attempts: [Attempt]) -> List<Bool> {
   claim fails == has_faulted()
+  claim if succeeds {
+    every attempt in attempts {
+      if attempt is :paired(pair) { is_checked(pair.dark, result) }
+    }
+  }
+
+  claim if succeeds {
+    every sticking.find(_, _, _, _, _) returned found { marks_all(result, found) }
+  }
 
   latest = sticking.check(@white, @hardware)
   var stuck = List.filled(@hardware.pixels, false)
-  for attempt in attempts {
+  for done, attempt in attempts {
+    invariant stuck.size == @hardware.pixels
+    invariant every other in attempts[..done] {
+      if other is :paired(both) { is_checked(both.dark, stuck) }
+    }
+
     :paired(pair) = attempt else continue
     found = sticking.find(pair.dark, latest, @white, @hardware, @settings)
     stuck = List.filled_by(stuck.size, i => stuck[i] or found[i])
