@@ -52,7 +52,7 @@ pub fn wait(
 
   // The caller is only asked for a spot that could be read.
   claim before question(told, _) {
-    told == progress and progress.spots < 64 and reference.will_do(white, hardware, settings)
+    told == progress and progress.spots < 64 and reference.allows_root(white, hardware, settings)
   }
 
   // "Not yet" is followed by a pause of 100 ms, and nothing else is.
@@ -76,7 +76,7 @@ pub fn wait(
     match result {
       :spot => progress.spots < 64
         and is_ready(progress.spots)
-        and reference.will_do(white, hardware, settings)
+        and reference.allows_root(white, hardware, settings)
       :idle =>
         progress.spots < 64 and last_frame is some(since) and not is_within_limit(since, settings)
       :end(ending) => has_ended(ending, progress.spots)
@@ -84,7 +84,7 @@ pub fn wait(
   }
 
   claim if succeeds and result is :end(:needs_white(_)) {
-    not reference.will_do(white, hardware, settings)
+    not reference.allows_root(white, hardware, settings)
   }
 
   if progress.spots >= max_spots { return :end(:full) }

@@ -214,7 +214,7 @@ pub spec fn has_time_left(white: White, hardware: Hardware, settings: Settings) 
     and will_last(white.taken_at, white.exposure, now, hardware, settings)
 }
 
-pub spec fn will_do(white: White, hardware: Hardware, settings: Settings) -> Bool {
+pub spec fn allows_root(white: White, hardware: Hardware, settings: Settings) -> Bool {
   is_fresh(white, settings) and has_time_left(white, hardware, settings)
 }
 

@@ -182,9 +182,14 @@ fn Scanner.read_spots(
     last_frame = Instrument.now()
     refusal = refusal_of(@judge(attempt, none_stuck))
     attempts.push(attempt)
+    prove if refusal is some(:needs_white(need)) { asking.has_ended(:needs_white(need), 0) }
     if refusal is some(:needs_white(need)) { return :end(:needs_white(need)) }
 
-    match @wait(Progress { spots: earlier + attempts.size, refusal }, last_frame, ask) {
+    next = @wait(Progress { spots: earlier + attempts.size, refusal }, last_frame, ask)
+
+    // A fresh search for the proof needs this step.
+    prove if next is :end(ending) { asking.has_ended(ending, earlier + attempts.size) }
+    match next {
       :spot => {}
       :idle => return :idle
       :end(ending) => return :end(ending)
