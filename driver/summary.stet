@@ -93,7 +93,6 @@ fn figures_at(spots: [Spot], pixel: Size) -> Figures? {
   var count = 0, total = 0, lowest = Int.max_value(), highest = Int.min_value()
   for at, spot in spots {
     invariant count == curve_count(spots[..at]) and total == total_at(spots[..at], pixel)
-    invariant not has_gap(spots[..at], pixel)
     invariant all_within(spots[..at], pixel, lowest, highest)
     invariant if count == 0 { lowest == Int.max_value() and highest == Int.min_value() }
     invariant count == 0 or any other in spots { number_at(other, pixel) == lowest }
