@@ -32,6 +32,11 @@ fn time(frames: FrameCount, rounds: Int) {
   root = (Clock.monotonic() - middle) / rounds
   white = (middle - start) / rounds
   Console.print("{frames} frames: {white.micros()} us a white reference, {root.micros()} us a root")
+
+  scan_start = Clock.monotonic()
+  summary = driver.scan(_ => :ready).summary else panic("the tile should get curves")
+  if summary.mean[3647] != 10_000 { panic("the tile should match itself") }
+  Console.print("{frames} frames: {(Clock.monotonic() - scan_start).micros()} us a full scan")
 }
 
 fn main() {
