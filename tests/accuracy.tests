@@ -3,6 +3,7 @@
 import spectrometer { Settings }
 import spectrometer/instrument { Fault, Hardware }
 import spectrometer/simulator { Simulator }
+import ./operator { Step, play }
 import ./rig { Rig, gaps }
 
 // The worst error of a root that's `warmer` than its white reference, in ten-thousandths.
@@ -62,6 +63,19 @@ test "a curve is within one point from 10 to 55 °C, however near the last dark 
     curve = kit.measure_root()
     expect gaps(curve).is_empty() and kit.worst_error(curve) < 100.0
   }
+}
+
+test "so is each spot of a scan, however far the temperature moves between them" {
+  var kit = Rig.new(hardware: Hardware { ..simulator.hardware, pixels: 40 })
+  (brightness, start, bound) =
+    each((1.0, 40_000, 50.0), (0.05, 10_000, 100.0), (0.05, 55_000, 100.0))
+  kit.bench.brightness = brightness
+  kit.bench.sensor_temperature = i32(start)
+  kit.take_white()
+  sign = each(1, -1)
+  temperatures = List.filled_by(21, step => i32(start + sign * step.pow(3) / 4))
+  curves = play(edit kit, temperatures.flat_map(next => [Step.move_to(next), :ready])).curves()
+  expect curves.count(curve => gaps(curve).is_empty() and kit.worst_error(curve) < bound) == 21
 }
 
 test "and where even the shortest exposure is full of dark current" {
