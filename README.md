@@ -35,6 +35,7 @@ That prints 80%, 52% and 24%. `stet run demo/main.stet` draws a morning's curves
 | `white_need()` | Says why a fresh white reference is needed, or returns none. It uses no lamp time. |
 | `take_white()` | Maps the pixels, finds the exposure and reads the white tile. `driver.white` then has the map and the exposure. |
 | `measure()` | Returns a root's curve: a number for each pixel, where 10,000 is the tile, or none for a faulty or barely lit pixel. |
+| `scan(ask)` | Reads several spots of a root on one lighting, and sums them up. See "Scanning a root". |
 
 A call fails with a `Fault` from the instrument, or with a `Refusal` (driver/refusal.stet), which
 prints as advice for the operator. The driver can be used again after either.
@@ -60,15 +61,73 @@ Pass `Settings` to `Driver.new` to change these. Temperatures are in thousandths
 | `max_dark_drift` | 250 | The outer limit on how far in temperature a dark reading may be from its use |
 | `max_white_age` | 10m | How old a white reference may be |
 | `max_white_drift` | 2000 | How far in temperature a white reference may be from its use |
+| `idle_limit` | 1.5s | How long the lamp stays on for a scan's next spot. With zero, it goes out after each |
 
 For a real instrument, provide the `Instrument` port and fill in a `Hardware` from its data sheet
 (instrument.stet). Its operations have to block and can't wait, so `pause` calls `Timer.block_core`
 and not `Timer.sleep`. Turning pixels into wavelengths is left to its calibration.
 
+## Scanning a root
+Before each spot, `scan` calls your function, which answers `:ready`, `:not_yet` or `:done`. After
+`:not_yet`, it waits 100 ms and asks again. **Answers have to come at once.** The lamp may be burning,
+and the driver can't put it out until you've answered. Give the instrument no commands from there.
+
+```stet
+import field/spectrometer { Answer, Driver, Progress }
+import field/spectrometer/instrument { Instrument }
+import field/spectrometer/simulator { Bench, Simulator }
+
+const carotene_by_spot: List<F64> = [0.6, 0.7, 0.8, 0.9, 1.0]
+
+// A real caller would look at its buttons here, and answer `:not_yet` until one was pressed.
+fn play_operator(progress: Progress) -> Answer {
+  if progress.refusal is some(refusal) { Console.print("Spot {progress.spots}: {refusal}") }
+  carotene = carotene_by_spot.get(progress.spots) else return :done
+  simulator.place(wavelength => simulator.root_reflectance(wavelength, carotene, 0.6))
+  :ready
+}
+
+fn main() {
+  var bench = Simulator.new(), driver = Driver.new(simulator.hardware)
+  scan = with Instrument, Bench = edit bench {
+    driver.take_white()
+    driver.scan(progress => play_operator(progress))
+  }
+
+  summary = scan.summary else return
+  if summary.mean[25] is some(mean) and summary.spread[25] is some(spread) {
+    Console.print("{(mean + 50) / 100}% of blue light, with a spread of {(spread + 50) / 100}")
+  }
+}
+```
+
+That prints "35% of blue light, with a spread of 22" (`stet run scan_demo/main.stet`). Through the
+simulator's `Bench` port, a program can change the sample (`simulator.place`), the temperature
+(`Bench.set_temperature`) and the faulty pixels (`Bench.set_defect`) between spots.
+
+| In a `Scan` | What it has |
+|-|-|
+| `spots` | Each spot's `:curve(curve)` or `:refused(refusal)`, in order, by the rules of `measure`. |
+| `summary` | Each pixel's `mean` (halves go up) and `spread` (highest less lowest), over the spots that got curves. A pixel that lacks a number in any of them has neither. With no curves, it's none. |
+| `ending` | `:done`, `:full` after 64 spots (refused ones included), or `:needs_white(reason)` once a fresh reference is needed. |
+
+A scan that needs a reference at the very start is refused, and nothing is asked. A `Fault` fails the
+whole scan.
+
+The lamp is lit after the first `:ready`, and stays on until `idle_limit` after a spot's last frame.
+If the temperature moves, it may go out sooner, for a dark reading. The next spot then gets a whole
+warmup.
+
+Stuck pixels are looked for after each lighting, and have no number in any of its spots. That can
+change whether a spot is refused after you were told, so **go by `spots`.**
+
 ## What it costs
 A root takes one warmup and 17 frames of lamp time, which is 1.8 s on the simulator. Dark readings
 take none, and nor do the three frames that look for stuck pixels. With 3,648 pixels, the driver's
 own work was about 30 µs a root on an x86-64 server (bench/main.stet).
+
+A scan takes one warmup for each lighting, 17 frames for each spot and the waits between them. Five
+spots that are ready at once take 2.9 s. The driver's own work on 64 spots was about 5 ms.
 
 ## How accurate it is
 On the simulator, with its usual noise and the default settings, a curve is within:
@@ -76,8 +135,9 @@ On the simulator, with its usual noise and the default settings, a curve is with
 - **half a point up to 40 °C, at a `brightness` of 1 or more.** That limit is 7 °C lower for each
   halving of the brightness.
 
-Both take a temperature that's steady during each call, and don't cover a faulty pixel that's missed,
-or a spike too weak to saturate. Beyond them, the error can be larger, and the driver doesn't refuse.
+Both take a temperature that's steady during each call or spot, and don't cover a faulty pixel that's
+missed, or a spike too weak to saturate. Beyond them, the error can be larger, and the driver
+doesn't refuse.
 
 Heat raises dark current, and a dim lamp lengthens the exposure. So the driver takes a new dark
 reading whenever reusing the nearest could cost over a quarter of a point, even within
@@ -86,15 +146,17 @@ the lamp off. **We assume that dark current rises with temperature and doubles n
 7 °C,** and that the rest of a pixel's dark level is steady.
 
 ## Pixels that stick after a reference
-After each root, the driver reads two frames in the dark and takes each pixel's lower count. It
-compares that with the root's dark reading, and that reading with the reference's. **A pixel has no
-number if either differs by over 1/64 of the range more than temperature can explain.**
+After each root, or each lighting of a scan, the driver reads two frames in the dark and takes each
+pixel's lower count. It compares that with the root's dark reading, and that reading with the
+reference's. **A pixel has no number if either differs by over 1/64 of the range more than
+temperature can explain.**
 
 - A pixel that sticks near its own dark level may be missed, and give wrong numbers until the next
   reference. With the default settings, that's within 1/64 of the range plus a third of that level,
   or about 1,500 counts on the default simulator. A greater `max_white_drift` or `max_dark_drift`
-  can widen it.
-- So may one that only turns weak or leaky, or that's stuck for just part of a call.
+  can widen it. So can a temperature that moves over 2 °C between a spot and the end of its lighting.
+- So may one that only turns weak or leaky, or that's stuck for just part of a call. In a scan, that
+  includes one that's stuck for a whole spot, and recovers before the lamp goes out.
 - A spike that moves a whole dark reading that far is taken for a pixel that stuck and recovered.
 - A pixel that sticks at saturation stops measurements until the next reference.
 
@@ -109,7 +171,8 @@ number if either differs by over 1/64 of the range more than temperature can exp
   give noisy points. On a row of 4 to 15 pixels, it takes healthy end pixels for dead.
 
 ## What's proved
-These hold whatever counts, times, temperatures and faults the instrument reports.
+These hold whatever counts, times, temperatures and faults the instrument reports. "Curves" and "Dark
+readings" are about single measurements, and scans have a list of their own.
 
 **Averages**
 - A frame enters an average only if no pixel that's mapped as working is saturated in it.
@@ -127,9 +190,9 @@ These hold whatever counts, times, temperatures and faults the instrument report
   the dark reading that's subtracted. Which pixels that finds is only tested.
 - A root gets a curve only if the white reference was within its limits of age and temperature, both
   before the lamp was lit and after the root's last frame.
-- No curve has more than half of its numbers under 200.
-- A root is refused only if it's that dark, it needs a fresh reference, an average ran out of spare
-  frames, or a new dark reading was too far off in temperature.
+- Every curve has a number, and no more than half of its numbers are under 200.
+- A root is refused only if its curve would break that rule, it needs a fresh reference, an average
+  ran out of spare frames, or a new dark reading was too far off in temperature.
 - `white_need` returns none exactly if the reference is fresh and will last through the warmup and
   `frames` exposures, and only then is the lamp lit.
 
@@ -138,7 +201,8 @@ These hold whatever counts, times, temperatures and faults the instrument report
   `frames` exposures. It doesn't average the tile if a warmup and three times `frames` exposures take
   longer than `max_white_age`. It gives `white_cannot_last` only for those two causes, or for a clock
   that has gone backward.
-- A `take_white` that fails changes nothing in the driver, and `measure` never changes the reference.
+- A `take_white` that fails changes nothing in the driver, and `measure` and `scan` never change the
+  reference.
 
 **Dark readings**
 - They're taken with the lamp off and the shutter closed, and the tile and roots with the lamp on
@@ -151,19 +215,38 @@ These hold whatever counts, times, temperatures and faults the instrument report
   those and any new one, the nearest in temperature is used.
 - None from before the latest white reference is used.
 
+**Scans**
+- A spot's curve is made from an average that was taken in the light, after that spot's own "ready"
+  and before the next question. Its leftover frame is dropped, so none comes from another spot.
+- Its numbers follow the first rule under "Curves". It has at least one, no more than half are under
+  200, and none is of a pixel that's mapped as faulty.
+- The reference was within its limits after that spot's last frame. The lamp is only lit after a
+  "ready", while the reference is fresh and will last through the warmup and `frames` exposures.
+- Its dark reading was taken with the lamp off and the shutter closed, at the same exposure, within
+  `max_dark_drift` and no earlier than the reference. Which one is chosen is only tested.
+- It's checked for stuck pixels in the dark, after its frames and with that reading. One that's found
+  has no number in any curve of that lighting.
+- The mean and the spread are as described above, over exactly the spots that got curves.
+- Between spots, the driver only pauses for 100 ms after a "not yet". With the lamp on, it first reads
+  the clock, and finds it short of `idle_limit` since just after the last spot's frames.
+- A scan has at most 64 spots. It's only `:full` with that many, and only `:done` if it was told so.
+  It's only refused for its reference, and before any question.
+
 **The instrument**
-- Every `take_white` and `measure` leaves the lamp told to go out and the shutter told to close,
-  twice if the first try failed. One that reports no `Fault` ends with both done.
+- Every `take_white`, `measure` and `scan` leaves the lamp told to go out and the shutter told to
+  close, twice if the first try failed. One that reports no `Fault` ends with both done.
 - A call reports a `Fault` exactly if one of the instrument's operations failed.
 - No frame is read with the lamp on until the driver has paused for the whole warmup. That's a
-  call's only pause.
+  call's only pause, apart from a scan's later warmups and its waits.
 - Every exposure is within the limits in `Hardware`.
 
 ### Where the proofs stop
 - They're about the commands that the driver gives and the answers that it gets. They can't tell if
   the lamp really lit, the shutter really closed, the thermometer is right, the sensor runs just one
   frame ahead, or the tile is on the window.
-- A lamp that fails both its commands stays on until a later `take_white` or `measure` gets through.
+- A lamp that fails both its commands stays on until a later `take_white`, `measure` or `scan` gets
+  through.
+- They assume that a scan's `ask` leaves the instrument alone, and can't tell how long it takes.
 - They take the map of pixels as it is, and don't say that it's right.
 - They don't show that a call ends, or that it never panics. After a panic, the lamp may be on.
 
@@ -174,10 +257,11 @@ These are tested on the simulator, and nothing has been tried on real hardware.
 - A pixel that sticks after a reference has no number, within the limits above, and a healthy one
   keeps its number.
 - The search settles and a good tile isn't refused, even with glints or a stuck pixel.
-- How much lamp time a call takes.
+- How much lamp time a call takes, and that spots at a steady temperature share one warmup.
+- A scan refuses a spot or drops a pixel only for good reason, and tells the caller of each refusal.
 - Which dark readings are kept, and the reason given for each refusal.
 - If any one operation faults, the call ends with the lamp off and the shutter closed, even around a
-  refusal. After such a fault in a good measurement, the next try works.
+  refusal. After such a fault in a good measurement or a scan, the next try works.
 
 ## What's checked at run time
 - The search ends on a probe that fills 80% to 92% of the range, and the tile gives enough light
