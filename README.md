@@ -35,7 +35,7 @@ That prints 80%, 52% and 24%. `stet run demo/main.stet` draws a morning's curves
 | `white_need()` | Says why a fresh white reference is needed, or returns none. It uses no lamp time. |
 | `take_white()` | Maps the pixels, finds the exposure and reads the white tile. `driver.white` then has the map and the exposure. |
 | `measure()` | Returns a root's curve: a number for each pixel, where 10,000 is the tile, or none for a faulty or barely lit pixel. |
-| `scan(ask)` | Reads several spots of a root on one lighting, and sums them up. See "Scanning a root". |
+| `scan()` | Reads several spots of a root on one lighting, and sums them up. See "Scanning a root". |
 
 A call fails with a `Fault` from the instrument, or with a `Refusal` (driver/refusal.stet), which
 prints as advice for the operator. The driver can be used again after either.
@@ -68,30 +68,35 @@ For a real instrument, provide the `Instrument` port and fill in a `Hardware` fr
 and not `Timer.sleep`. Turning pixels into wavelengths is left to its calibration.
 
 ## Scanning a root
-Before each spot, `scan` calls your function, which answers `:ready`, `:not_yet` or `:done`. After
-`:not_yet`, it waits 100 ms and asks again. **Answers have to come at once.** The lamp may be burning,
-and the driver can't put it out until you've answered. Give the instrument no commands from there.
+To scan, provide the `Operator` port (operator.stet). The driver asks it before each spot, and it
+answers `:ready`, `:not_yet` or `:done`. After `:not_yet`, the driver waits 100 ms and asks again.
+**Answers have to come at once.** The lamp may be burning, and the driver can't put it out until you've
+answered. Give the instrument no commands while you answer.
 
 ```stet
-import field/spectrometer { Answer, Driver, Progress }
+import field/spectrometer { Driver }
 import field/spectrometer/instrument { Instrument }
+import field/spectrometer/operator { Answer, Operator, Progress }
 import field/spectrometer/simulator { Bench, Simulator }
 
-const carotene_by_spot: List<F64> = [0.6, 0.7, 0.8, 0.9, 1.0]
+type Breeder { carotene_by_spot: List<F64> }
 
-// A real caller would look at its buttons here, and answer `:not_yet` until one was pressed.
-fn play_operator(progress: Progress) -> Answer {
-  if progress.refusal is some(refusal) { Console.print("Spot {progress.spots}: {refusal}") }
-  carotene = carotene_by_spot.get(progress.spots) else return :done
-  simulator.place(wavelength => simulator.root_reflectance(wavelength, carotene, 0.6))
-  :ready
+Breeder is Operator {
+  // A real one would look at a button here, and answer `:not_yet` until it was pressed.
+  fn ask(self, progress: Progress) -> Answer {
+    if progress.refusal is some(refusal) { Console.print("Spot {progress.spots}: {refusal}") }
+    carotene = @carotene_by_spot.get(progress.spots) else return :done
+    simulator.place(wavelength => simulator.root_reflectance(wavelength, carotene, 0.6))
+    :ready
+  }
 }
 
 fn main() {
   var bench = Simulator.new(), driver = Driver.new(simulator.hardware)
-  scan = with Instrument, Bench = edit bench {
+  breeder = Breeder { carotene_by_spot: [0.6, 0.7, 0.8, 0.9, 1.0] }
+  scan = with Instrument, Bench = edit bench, Operator = breeder {
     driver.take_white()
-    driver.scan(progress => play_operator(progress))
+    driver.scan()
   }
 
   summary = scan.summary else return
@@ -246,7 +251,7 @@ readings" are about single measurements, and scans have a list of their own.
   frame ahead, or the tile is on the window.
 - A lamp that fails both its commands stays on until a later `take_white`, `measure` or `scan` gets
   through.
-- They assume that a scan's `ask` leaves the instrument alone, and can't tell how long it takes.
+- They assume that the `Operator` leaves the instrument alone, and can't tell how long it takes.
 - They take the map of pixels as it is, and don't say that it's right.
 - They don't show that a call ends, or that it never panics. After a panic, the lamp may be on.
 

@@ -17,14 +17,13 @@ import ./driver/settings as options
 import ./driver/sticking
 import ./driver/summary
 import ./instrument { Fault, Hardware, Instrument }
+import ./operator { Operator }
 
-pub type Answer = asking.Answer
 pub type Curve = curve.Curve
 pub type Drift = options.Drift
 pub type Ending = asking.Ending
 pub type FrameCount = accumulator.FrameCount
 pub type Pixel = pixels.Pixel
-pub type Progress = asking.Progress
 pub type Refusal = refusal.Refusal
 pub type Scan = scanning.Scan
 pub type Settings = options.Settings
@@ -297,24 +296,22 @@ spec fn is_just_after_frames(time: Duration) -> Bool {
   last Instrument.now returned now
     and now == time
     and (after Instrument.pause(_) returned _ { Instrument.read_frame returned _ })
-    and (after asking.question(_, _) returned _ { Instrument.read_frame returned _ })
+    and (after Operator.ask(_) returned _ { Instrument.read_frame returned _ })
 }
 
-// Measures spot after spot of a root, and sums them up. It calls `ask` before each spot, which has
-// to answer at once, since the lamp may be burning.
-pub fn Driver.scan(edit self, ask: fn(Progress) -> Answer) -> Scan fails Fault | Refusal
-    uses Instrument {
+// Measures spot after spot of a root, and sums them up. It asks the `Operator` before each.
+pub fn Driver.scan(edit self) -> Scan fails Fault | Refusal uses Instrument, Operator {
   claim @white == old @white
   claim (fails Fault) == has_faulted()
   claim before Instrument.set_exposure(exposure) { capture.is_allowed(exposure, old @hardware) }
 
   // It's only refused for its reference, and before anything is asked.
   claim if fails Refusal(_) {
-    last Driver.white_need returned some(_) and asking.question never called
+    last Driver.white_need returned some(_) and Operator.ask never called
   }
 
   // The lamp is only lit for a spot that's ready, while the reference is fresh.
-  claim before Instrument.set_lamp(lamp) { lamp is :off or last asking.question returned :ready }
+  claim before Instrument.set_lamp(lamp) { lamp is :off or last Operator.ask returned :ready }
   claim before Instrument.set_lamp(lamp) { lamp is :off or (old self).white_is_fresh() }
   claim before Instrument.set_lamp(lamp) { lamp is :off or (old self).white_will_last() }
   claim lighting.is_put_out()
@@ -323,14 +320,14 @@ pub fn Driver.scan(edit self, ask: fn(Progress) -> Answer) -> Scan fails Fault |
 
   // With the lamp on, it only waits within the idle limit, counted from just after a spot's frames.
   claim never uses Instrument.pause except [lighting.lit, asking.wait]
-  claim never uses asking.question except [asking.wait]
-  claim before asking.wait(_, last_frame, _, _, settings, _) {
+  claim never uses Operator.ask except [asking.wait]
+  claim before asking.wait(_, last_frame, _, _, settings) {
     settings == old @settings
       and if last_frame is some(time) { is_just_after_frames(time) } else { lighting.is_dark() }
   }
 
   claim before Instrument.pause(wait) {
-    last asking.question returned :not_yet or lighting.is_new_warmup(wait, old @hardware.warmup)
+    last Operator.ask returned :not_yet or lighting.is_new_warmup(wait, old @hardware.warmup)
   }
 
   // Frames are taken at the reference's exposure, and judged by its map.
@@ -394,5 +391,5 @@ pub fn Driver.scan(edit self, ask: fn(Progress) -> Answer) -> Scan fails Fault |
   if @white_need() is some(need) { fail Refusal.needs_white(need) }
 
   white = @white else panic("`white_need` reports a missing reference")
-  Scanner { hardware: @hardware, settings: @settings, white }.run(edit @dark_table, ask)
+  Scanner { hardware: @hardware, settings: @settings, white }.run(edit @dark_table)
 }

@@ -2,6 +2,7 @@
 
 import spectrometer { Driver, FrameCount, Settings }
 import spectrometer/instrument { Exposure, Hardware, Instrument, Lamp, Shutter, Temperature }
+import spectrometer/operator { Answer, Operator, Progress }
 import spectrometer/simulator
 
 type Instant { lamp: Lamp = :off }
@@ -20,6 +21,12 @@ Instant is Instrument {
   fn pause(self, _duration: Duration) {}
 }
 
+type Eager {}
+
+Eager is Operator {
+  fn ask(self, _progress: Progress) -> Answer { :ready }
+}
+
 fn time(frames: FrameCount, rounds: Int) {
   var driver = Driver.new(Hardware { ..simulator.hardware, pixels: 3648 }, Settings { frames })
   start = Clock.monotonic()
@@ -34,7 +41,8 @@ fn time(frames: FrameCount, rounds: Int) {
   Console.print("{frames} frames: {white.micros()} us a white reference, {root.micros()} us a root")
 
   scan_start = Clock.monotonic()
-  summary = driver.scan(_ => :ready).summary else panic("the tile should get curves")
+  scan = with Operator = (Eager {}) { driver.scan() }
+  summary = scan.summary else panic("the tile should get curves")
   if summary.mean[3647] != 10_000 { panic("the tile should match itself") }
   Console.print("{frames} frames: {(Clock.monotonic() - scan_start).micros()} us a full scan")
 }

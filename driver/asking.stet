@@ -1,6 +1,7 @@
 // Waits for the next spot of a scan, by asking the caller.
 
 import ../instrument { Hardware, Instrument }
+import ../operator { Operator, Progress }
 import ./faults { has_faulted }
 import ./reference { White }
 import ./refusal { Refusal, WhiteNeed }
@@ -9,25 +10,18 @@ import ./settings { Settings }
 const max_spots = 64
 const between_questions = 100ms
 
-// What the caller learns with each question.
-pub data Progress {
-  spots: Size,        // How many have been read, refused ones included.
-  refusal: Refusal?,  // The latest one's. A stuck pixel that's found later may change it.
-}
-
-pub type Answer = ready | not_yet | done
 pub type Ending = done | full | needs_white(WhiteNeed)
 pub type Next = spot | idle | end(Ending)
 
 // The latest answer was "ready", and the caller knew that this many spots had been read.
 pub spec fn is_ready(spots: Int) -> Bool {
-  last question(told, _) returned :ready and told.spots == spots
+  last Operator.ask(told) returned :ready and told.spots == spots
 }
 
 // That's a true reason to end a scan that has this many spots.
 pub spec fn has_ended(ending: Ending, spots: Int) -> Bool {
   match ending {
-    :done => last question returned :done
+    :done => last Operator.ask returned :done
     :full => spots >= 64
     :needs_white(need) => last White.staleness returned found and found == need
   }
@@ -46,18 +40,17 @@ pub fn wait(
   white: White,
   hardware: Hardware,
   settings: Settings,
-  ask: fn(Progress) -> Answer,
 ) -> Next {
   claim fails == has_faulted()
 
   // The caller is only asked for a spot that could be read.
-  claim before question(told, _) {
+  claim before Operator.ask(told) {
     told == progress and progress.spots < 64 and reference.allows_root(white, hardware, settings)
   }
 
   // "Not yet" is followed by a pause of 100 ms, and nothing else is.
-  claim before Instrument.pause(time) { time == 100ms and last question returned :not_yet }
-  claim before question(_, _) { Instrument.pause.calls.size == question.calls.size }
+  claim before Instrument.pause(time) { time == 100ms and last Operator.ask returned :not_yet }
+  claim before Operator.ask(_) { Instrument.pause.calls.size == Operator.ask.calls.size }
 
   // While the lamp burns, each pause follows a reading of the clock that's short of the idle limit.
   claim before Instrument.pause(_) {
@@ -68,7 +61,7 @@ pub fn wait(
     if last_frame is some(since) { is_within_limit(since, settings) }
   }
 
-  claim before question(_, _) {
+  claim before Operator.ask(_) {
     if last_frame is some(since) { is_within_limit(since, settings) }
   }
 
@@ -96,7 +89,7 @@ pub fn wait(
     }
 
     if last_frame is some(since) and has_idled(since, now, settings) { return :idle }
-    match question(progress, ask) {
+    match Operator.ask(progress) {
       :ready => break
       :not_yet => Instrument.pause(between_questions)
       :done => return :end(:done)
@@ -110,9 +103,6 @@ pub fn wait(
     :spot
   }
 }
-
-// Claims can name this function's calls, and not a closure's.
-pub fn question(progress: Progress, ask: fn(Progress) -> Answer) -> Answer { ask(progress) }
 
 // If the clock has gone backward, the lamp may have burned for any time.
 fn has_idled(since: Duration, now: Duration, settings: Settings) -> Bool {

@@ -1,42 +1,55 @@
+import ../operator { Answer }
 import ../simulator { Simulator, hardware }
 
-with Instrument = Simulator.new()
+type Away {}
+
+Away is Operator {
+  fn ask(self, _progress: Progress) -> Answer { :not_yet }
+}
+
+with Instrument = Simulator.new(), Operator = Away {}
 
 fn fresh_white() -> White { reference.take_white(hardware, Settings {}, 1ms).0 }
 
-fn wait_for(white: White, spots: Size, last_frame: Duration?, ask: fn() -> Answer) -> Next {
-  wait(Progress { spots, refusal: none }, last_frame, white, hardware, Settings {}, _ => ask())
+fn wait_for(white: White, spots: Size, last_frame: Duration?) -> Next {
+  wait(Progress { spots, refusal: none }, last_frame, white, hardware, Settings {})
 }
 
 test "each \"not yet\" is followed by 100 ms and another question" {
   white = fresh_white()
   (last, next) = each((Answer.ready, Next.spot), (Answer.done, Next.end(:done)))
-  var answers: List<Answer> = [:not_yet, :not_yet, last]
+  for answer in [Answer.not_yet, :not_yet, last] { Operator.ask.answer_next(answer) }
   start = Instrument.now()
-  expect wait_for(white, 63, none, () => answers.remove(0)) == next
+  expect wait_for(white, 63, none) == next
   expect Instrument.now() - start == 200ms
 }
 
 test "a burning lamp is only waited with until the idle limit" {
   white = fresh_white()
   start = Instrument.now()
-  expect wait_for(white, 1, start, () => :not_yet) == :idle
+  expect wait_for(white, 1, start) == :idle
   expect Instrument.now() - start == 1500ms
 }
 
 test "nothing is asked once the scan is full, or its reference is stale" {
   white = fresh_white()
-  expect wait_for(white, 64, none, () => panic("it asked")) == :end(:full)
+  expect wait_for(white, 64, none) == :end(:full)
   Instrument.pause(10m)
-  expect wait_for(white, 1, none, () => panic("it asked")) == :end(:needs_white(:too_old))
+  expect wait_for(white, 1, none) == :end(:needs_white(:too_old))
+  expect Operator.ask never called
+}
+
+type Slow {}
+
+Slow is Operator {
+  fn ask(self, _progress: Progress) -> Answer {
+    Instrument.pause(10m)
+    :ready
+  }
 }
 
 test "a reference that goes stale during an answer isn't used" {
-  next = wait_for(fresh_white(), 0, none, () => {
-    Instrument.pause(10m)
-    :ready
-  })
-
+  next = with Operator = (Slow {}) { wait_for(fresh_white(), 0, none) }
   expect next == :end(:needs_white(:too_old))
 }
 

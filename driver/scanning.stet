@@ -1,7 +1,8 @@
 // Reads spot after spot, keeping the lamp on between them.
 
 import ../instrument { Fault, Hardware, Instrument, Temperature }
-import ./asking { Answer, Ending, Next, Progress }
+import ../operator { Operator, Progress }
+import ./asking { Ending, Next }
 import ./capture { Reading }
 import ./curve
 import ./darks { DarkTable }
@@ -77,7 +78,7 @@ pub spec fn Scanner.is_made_right(self, position: Int, spot: Spot, table: DarkTa
   }
 }
 
-pub fn Scanner.run(self, edit table: DarkTable, ask: fn(Progress) -> Answer) -> Scan {
+pub fn Scanner.run(self, edit table: DarkTable) -> Scan {
   claim if @is_sound(old table) { @is_sound(table) }
   claim every dark in table.readings { darks.is_kept_or_taken(dark, old table) }
   claim if succeeds {
@@ -91,12 +92,8 @@ pub fn Scanner.run(self, edit table: DarkTable, ask: fn(Progress) -> Answer) -> 
     invariant every at, spot in spots { @is_made_right(at, spot, old table) }
 
     refusal = if spots.last() is some(spot) { refusal_of(spot) } else { none }
-    next = @wait(Progress { spots: spots.size, refusal }, none, ask)
-    ended = if next is :end(ending) {
-      some(ending)
-    } else {
-      @light_once(edit spots, edit table, ask)
-    }
+    next = @wait(Progress { spots: spots.size, refusal }, none)
+    ended = if next is :end(ending) { some(ending) } else { @light_once(edit spots, edit table) }
 
     if ended is some(ending) {
       return Scan { summary: summary.summarize(spots, @hardware.pixels), spots, ending }
@@ -105,12 +102,7 @@ pub fn Scanner.run(self, edit table: DarkTable, ask: fn(Progress) -> Answer) -> 
 }
 
 // Adds the spots of one lighting, the first of which is ready. Returns none if the scan goes on.
-fn Scanner.light_once(
-  self,
-  edit spots: List<Spot>,
-  edit table: DarkTable,
-  ask: fn(Progress) -> Answer,
-) -> Ending? {
+fn Scanner.light_once(self, edit spots: List<Spot>, edit table: DarkTable) -> Ending? {
   claim fails == has_faulted()
   claim lighting.is_untouched() or lighting.is_put_out()
   claim fails or lighting.is_untouched() or lighting.is_dark()
@@ -137,7 +129,7 @@ fn Scanner.light_once(
   if reference.need_now(@white, @hardware, @settings) is some(need) { return :needs_white(need) }
 
   var attempts = List<Attempt>()
-  stop = lighting.lit(@hardware.warmup, () => @read_spots(edit attempts, spots.size, table, ask))
+  stop = lighting.lit(@hardware.warmup, () => @read_spots(edit attempts, spots.size, table))
   if stop is :needs_dark(root) { attempts.push(@pair_in_the_dark(root, edit table)) }
 
   stuck = @find_stuck(attempts)
@@ -153,13 +145,7 @@ fn Scanner.light_once(
 }
 
 // Reads spots for as long as the lamp can stay on. Other lightings have read `earlier` of them.
-fn Scanner.read_spots(
-  self,
-  edit attempts: List<Attempt>,
-  earlier: Size,
-  table: DarkTable,
-  ask: fn(Progress) -> Answer,
-) -> Stop {
+fn Scanner.read_spots(self, edit attempts: List<Attempt>, earlier: Size, table: DarkTable) -> Stop {
   require attempts.is_empty()
   claim fails == has_faulted()
   claim if earlier < 64 { earlier + attempts.size <= 64 }
@@ -185,7 +171,7 @@ fn Scanner.read_spots(
     prove if refusal is some(:needs_white(need)) { asking.has_ended(:needs_white(need), 0) }
     if refusal is some(:needs_white(need)) { return :end(:needs_white(need)) }
 
-    next = @wait(Progress { spots: earlier + attempts.size, refusal }, last_frame, ask)
+    next = @wait(Progress { spots: earlier + attempts.size, refusal }, last_frame)
 
     // A fresh search for the proof needs this step.
     prove if next is :end(ending) { asking.has_ended(ending, earlier + attempts.size) }
@@ -197,13 +183,8 @@ fn Scanner.read_spots(
   }
 }
 
-fn Scanner.wait(
-  self,
-  progress: Progress,
-  last_frame: Duration?,
-  ask: fn(Progress) -> Answer,
-) -> Next {
-  asking.wait(progress, last_frame, @white, @hardware, @settings, ask)
+fn Scanner.wait(self, progress: Progress, last_frame: Duration?) -> Next {
+  asking.wait(progress, last_frame, @white, @hardware, @settings)
 }
 
 // Claims tell one spot's reading from another's by its position in the scan.
@@ -213,7 +194,7 @@ fn Scanner.read_root(self, _position: ProofOnly<Int>) -> Reading {
   }
 
   claim fails Fault or Instrument.read_frame returned _
-  claim never uses asking.question
+  claim never uses Operator.ask
 
   root = capture.average(@hardware, @settings, @white.map, @white.exposure)
   if @white.staleness(@settings, root.ended, root.temperature) is some(need) {

@@ -1,24 +1,28 @@
 // The scan that README.md shows.
 
-import spectrometer { Answer, Driver, Progress }
+import spectrometer { Driver }
 import spectrometer/instrument { Instrument }
+import spectrometer/operator { Answer, Operator, Progress }
 import spectrometer/simulator { Bench, Simulator }
 
-const carotene_by_spot: List<F64> = [0.6, 0.7, 0.8, 0.9, 1.0]
+type Breeder { carotene_by_spot: List<F64> }
 
-// A real caller would look at its buttons here, and answer `:not_yet` until one was pressed.
-fn play_operator(progress: Progress) -> Answer {
-  if progress.refusal is some(refusal) { Console.print("Spot {progress.spots}: {refusal}") }
-  carotene = carotene_by_spot.get(progress.spots) else return :done
-  simulator.place(wavelength => simulator.root_reflectance(wavelength, carotene, 0.6))
-  :ready
+Breeder is Operator {
+  // A real one would look at a button here, and answer `:not_yet` until it was pressed.
+  fn ask(self, progress: Progress) -> Answer {
+    if progress.refusal is some(refusal) { Console.print("Spot {progress.spots}: {refusal}") }
+    carotene = @carotene_by_spot.get(progress.spots) else return :done
+    simulator.place(wavelength => simulator.root_reflectance(wavelength, carotene, 0.6))
+    :ready
+  }
 }
 
 fn main() {
   var bench = Simulator.new(), driver = Driver.new(simulator.hardware)
-  scan = with Instrument, Bench = edit bench {
+  breeder = Breeder { carotene_by_spot: [0.6, 0.7, 0.8, 0.9, 1.0] }
+  scan = with Instrument, Bench = edit bench, Operator = breeder {
     driver.take_white()
-    driver.scan(progress => play_operator(progress))
+    driver.scan()
   }
 
   summary = scan.summary else return

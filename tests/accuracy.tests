@@ -3,7 +3,7 @@
 import spectrometer { Settings }
 import spectrometer/instrument { Fault, Hardware }
 import spectrometer/simulator { Simulator }
-import ./operator { Step, play }
+import ./script { Step, play }
 import ./rig { Rig, gaps }
 
 // The worst error of a root that's `warmer` than its white reference, in ten-thousandths.

@@ -2,8 +2,9 @@
 
 import spectrometer { Ending, Refusal, Settings }
 import spectrometer/instrument { Fault, Hardware, Instrument }
+import spectrometer/operator { Operator }
 import spectrometer/simulator
-import ./operator { Step, is_near, play }
+import ./script { Step, is_near, play }
 import ./rig { Rig }
 
 // A saturated spot takes three frames here, as a good one does.
@@ -93,7 +94,7 @@ test "at a steady temperature, only the idle limit costs another warmup" (
 
 test "whichever call fails, the scan fails with the light out, and the next one works" {
   // It takes dark readings before and after a lighting, refuses a spot and lets the lamp idle.
-  script: List<Step> = [
+  steps: List<Step> = [
     :move_to(25_500),
     :ready,
     :gray(1.3),
@@ -107,14 +108,14 @@ test "whichever call fails, the scan fails with the light out, and the next one 
   ]
   start = small_rig()
   var healthy = copy start
-  expect play(edit healthy, script).lightings == 3
+  expect play(edit healthy, steps).lightings == 3
 
   for call in start.bench.calls + 1..=healthy.bench.calls {
     var kit = copy start
     kit.bench.failing_calls = [call]
-    expect play(edit kit, script) fails Fault { code: call }
+    expect play(edit kit, steps) fails Fault { code: call }
     expect kit.is_dark()
-    expect play(edit kit, script).refusals() == [none, :saturated, none, none, none]
+    expect play(edit kit, steps).refusals() == [none, :saturated, none, none, none]
   }
 }
 
@@ -123,7 +124,8 @@ test "a scan with no reference asks nothing, but puts out a lamp that was left o
   with Instrument = edit kit.bench {
     Instrument.set_lamp(:on)
     Instrument.set_shutter(:open)
-    expect kit.driver.scan(_ => panic("it asked")) fails Refusal.needs_white(:missing)
+    expect kit.driver.scan() fails Refusal.needs_white(:missing)
+    expect Operator.ask never called
   }
 
   expect kit.is_dark()

@@ -1,6 +1,7 @@
-import spectrometer { Curve, Progress, Refusal, Settings }
+import spectrometer { Curve, Refusal, Settings }
 import spectrometer/instrument { Fault, Instrument }
-import ./operator { Step, is_near, play }
+import spectrometer/operator { Operator }
+import ./script { Step, is_near, play }
 import ./rig { Rig, gaps }
 
 fn ready_rig(settings: Settings = Settings {}) -> Rig {
@@ -85,7 +86,8 @@ test "an operator who walks away costs little lamp time, and the scan keeps its 
   expect run.curves().map(curve => curve.reflectance) == [run.summary().mean]
   expect run.summary().spread.count(spread => spread == 0) == 256
   with Instrument = edit kit.bench {
-    expect kit.driver.scan(_ => panic("it asked")) fails Refusal.needs_white(:too_old)
+    expect kit.driver.scan() fails Refusal.needs_white(:too_old)
+    expect Operator.ask.calls.size == run.questions.size  // They were all the first scan's.
   }
 }
 

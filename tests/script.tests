@@ -1,7 +1,8 @@
 // Plays the operator of a scan, from a script.
 
-import spectrometer { Answer, Curve, Progress, Refusal, Scan, Summary }
+import spectrometer { Curve, Refusal, Scan, Summary }
 import spectrometer/instrument { Instrument, Temperature }
+import spectrometer/operator { Answer, Operator, Progress }
 import spectrometer/simulator { Bench }
 import ./rig { Rig }
 
@@ -20,21 +21,24 @@ pub data Run { scan: Scan, questions: List<Progress>, lightings: Int, lamp_time:
 // It starts with the usual root on the window, and says "done" when the script runs out.
 pub fn play(edit kit: Rig, script: [Step]) -> Run {
   (lightings, lamp_time) = (kit.bench.lightings, kit.bench.lamp_time)
-  var steps = script.reversed(), questions = List<Progress>()
-  steps.push(:carotene(0.8))
-  scan = with Instrument, Bench = edit kit.bench {
-    kit.driver.scan(progress => {
-      questions.push(progress)
-      next_answer(edit steps)
-    })
-  }
-
+  var player = Player { steps: script.reversed() + [Step.carotene(0.8)] }
+  scan = with Instrument, Bench = edit kit.bench, Operator = edit player { kit.driver.scan() }
   expect kit.is_dark()
   Run {
     scan,
-    questions,
+    questions: player.questions,
     lightings: kit.bench.lightings - lightings,
     lamp_time: kit.bench.lamp_time - lamp_time,
+  }
+}
+
+// The next step is the last.
+type Player { steps: List<Step>, questions: List<Progress> = [] }
+
+Player is Operator {
+  fn ask(edit self, progress: Progress) -> Answer {
+    @questions.push(progress)
+    next_answer(edit @steps)
   }
 }
 
