@@ -4,9 +4,8 @@ pub module
 
 import ./driver/refusal
 
-pub type WhiteNeed = refusal.WhiteNeed
-
 pub type Refusal = refusal.Refusal
+pub type WhiteNeed = refusal.WhiteNeed
 
 // What the caller learns with each question.
 pub data Progress {
@@ -17,7 +16,6 @@ pub data Progress {
 pub type Answer = ready | not_yet | done
 
 pub port Operator {
-  // Says whether the next spot is on the window. It has to answer at once, since the lamp may be
-  // on.
+  // Says whether the next spot is on the window. It has to answer at once, as the lamp may be on.
   ask(progress: Progress) -> Answer
 }

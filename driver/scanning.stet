@@ -173,7 +173,6 @@ fn Scanner.read_spots(self, edit attempts: List<Attempt>, earlier: Size, table: 
 
     next = @wait(Progress { spots: earlier + attempts.size, refusal }, last_frame)
 
-    // A fresh search for the proof needs this step.
     prove if next is :end(ending) { asking.has_ended(ending, earlier + attempts.size) }
     match next {
       :spot => {}
