@@ -1,11 +1,9 @@
 # Notes
 
 ## Open questions
-- Is a spot listed if the caller says "ready", and a fresh reference is needed before its first frame?
-  We say not, since nothing was read, and the scan's ending says why. One whose reference goes stale
-  during its frames is listed, as refused.
-- May a scan whose lamp is already warm use a reference's last 1.5 s? We say not. It ends as soon as
-  `white_need` would give a reason, and that always allows for a warmup.
+- What if half the reference's exposure is under the data sheet's shortest? We keep rule 8, so the
+  root gets no second try and is refused as saturated. A try at the shortest exposure could save some
+  of those roots, but the ticket only asks for half.
 
 ## Rules that must always hold
 A root here is a single measurement or a spot of a scan.
@@ -25,6 +23,8 @@ A root here is a single measurement or a spot of a scan.
    plus 100 ms.
 10. A scan's mean and spread come from exactly the spots that got curves, and no frame exposed on one
     spot enters another's curve.
+11. A root that doesn't run out of spares is read once, at the reference's exposure.
+12. No root gets more than two tries, and no frame of a first try enters the curve of a second.
 
 ## Other rules
 - A reference's age runs from before the tile's first frame to after the root's last. Exactly the
@@ -35,7 +35,13 @@ A root here is a single measurement or a spot of a scan.
 - `take_white`, `measure` and `scan` begin by putting the light out, in case an earlier call left it
   on. `white_need` gives no commands.
 - A failed `take_white` keeps the old reference, and so does any root that's refused.
-- Roots are read at the tile's exposure, so one that's much brighter than the tile is refused.
+- Each root starts at the reference's exposure. If its own frames run out of spares, for whatever
+  cause, it's tried again at once at half that, rounded down to a microsecond. The tile and dark
+  readings get no second try.
+- `white_need` doesn't allow time for a second try. A root whose reference goes stale during one is
+  refused for that, unless it's saturated again.
+- A second try's dark reading has the halved exposure, and takes a place in the table like any other.
+- Stuck pixels are looked for once in each lighting, at the reference's exposure.
 - Pixels are mapped afresh at each white reference, and only then. Until the next, one that sticks at
   saturation stops measurements.
 - A pixel that's found stuck for a root isn't put in the map. Once it recovers it has a number again,
@@ -57,11 +63,11 @@ A root here is a single measurement or a spot of a scan.
   or ends further off in temperature than the old one, it's dropped and the old one is used.
 - A full table drops its oldest reading. A new white reference starts the table afresh, with its own
   dark reading, since a pixel may have been faulty in the others without ever being mapped.
-- Before a scan lights the lamp, it takes a dark reading if the present temperature calls for one.
-  That ages the reference. If it's saturated, and the table has none within `max_dark_drift`, the spot
-  is refused without lighting the lamp.
-- A spot that still needs a dark reading after its frames ends its lighting, and gets one as a single
-  measurement does.
+- Before a scan lights the lamp, it takes a dark reading at the reference's exposure, if the present
+  temperature calls for one. That ages the reference. If it's saturated, and the table has none within
+  `max_dark_drift`, the spot is refused without lighting the lamp.
+- A spot that still needs a dark reading after its frames, as a second try may, ends its lighting, and
+  gets one as a single measurement does.
 - The shutter stays open between the spots of a lighting.
 - The idle limit counts from a refused spot's last frame too. A negative limit acts as zero, and a
   clock that has gone back past that frame puts the lamp out.
@@ -70,3 +76,7 @@ A root here is a single measurement or a spot of a scan.
 - A pixel that's found stuck by any of a lighting's dark readings has no number in any of its spots.
 - A scan looks at the reference before each question, and again after "ready". Nothing is asked after
   the 64th spot, and the scan is then full, unless that spot was itself refused for its reference.
+- A scan ends as soon as `white_need` would give a reason. That allows for a warmup, even if the lamp
+  is already warm.
+- A spot that's "ready" isn't listed if a fresh reference is needed before its first frame. One whose
+  reference goes stale during its frames is listed, as refused.
