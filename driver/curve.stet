@@ -11,13 +11,13 @@ pub data Curve {
   // For each pixel, where 10,000 is the white tile. It's none if the pixel is faulty, or the lamp
   // is too faint there. Noise or gloss can take it below 0 or above 10,000, and it isn't clamped.
   reflectance: List<Int?>,
-  exposure: Exposure,
+  exposure: Exposure,  // The reference's, or half of it after a second try.
   temperature: Temperature,
 }
 
 // The rule for claims, which is kept apart from the code that applies it. A working pixel that
-// hasn't stuck and got 1/64 of the range from the tile has the nearest number to its true ratio,
-// and no other has any.
+// hasn't stuck and got 1/64 of the range from the tile has the nearest number to its true ratio
+// of light per microsecond, and no other has any.
 pub spec fn is_made_of(
   curve: Curve,
   root: Reading,
@@ -35,7 +35,11 @@ pub spec fn is_made_of(
           and not stuck[i]
           and 64 * white.light[i] >= 256 * hardware.saturation {
         curve.reflectance[i] is some(point)
-          and is_nearest(point, root.mean[i] - dark.mean[i], white.light[i])
+          and is_nearest(
+            point,
+            (root.mean[i] - dark.mean[i]) * white.exposure.micros(),
+            white.light[i] * root.exposure.micros(),
+          )
       } else {
         curve.reflectance[i] is none
       }
@@ -84,19 +88,30 @@ pub fn make(
   claim if succeeds { is_usable(result, white) and lacks_all(result, stuck) }
 
   light = darks.subtract(root, dark)
-  points = reflectance(light, white.light, white.map, stuck, reference.usable_light(hardware))
+  exposures = Exposures { root: root.exposure, white: white.exposure }
+  usable = reference.usable_light(hardware)
+  points = reflectance(light, white.light, exposures, white.map, stuck, usable)
   if points.all(point => point is none) { fail Refusal.no_usable_pixels }
   if is_too_dark(points) { fail Refusal.root_too_dark }
 
   Curve { reflectance: points, exposure: root.exposure, temperature: root.temperature }
 }
 
-fn reflectance(root: [i32], white: [i32], map: [Pixel], stuck: [Bool], usable: Int) -> List<Int?> {
+data Exposures { root: Exposure, white: Exposure }
+
+fn reflectance(
+  root: [i32],
+  white: [i32],
+  exposures: Exposures,
+  map: [Pixel],
+  stuck: [Bool],
+  usable: Int,
+) -> List<Int?> {
   require root.size == map.size, white.size == map.size, stuck.size == map.size, usable > 0
 
   List.filled_by(map.size, i => {
     has_number = map[i] is :working and not stuck[i] and white[i] >= usable
-    if has_number { some(ratio(root[i], white[i])) } else { none }
+    if has_number { some(ratio(root[i], white[i], exposures)) } else { none }
   })
 }
 
@@ -116,9 +131,14 @@ fn is_too_dark(points: [Int?]) -> Bool {
 }
 
 // In ten-thousandths, rounded to the nearest.
-fn ratio(root: i32, white: i32) -> Int {
+fn ratio(root: i32, white: i32, exposures: Exposures) -> Int {
   require white > 0
-  claim is_nearest(result, root, white)
+  claim is_nearest(result, root * exposures.white.micros(), white * exposures.root.micros())
 
-  (10_000 * Int(root) + white / 2).floor_div(white)
+  // Most roots don't need the wide division, which would add a third to the driver's work.
+  if exposures.root == exposures.white { return (10_000 * Int(root) + white / 2).floor_div(white) }
+
+  scaled_root = i128(root) * exposures.white.micros()
+  scaled_white = i128(white) * exposures.root.micros()
+  Int((10_000 * scaled_root + scaled_white / 2).floor_div(scaled_white))
 }
