@@ -15,12 +15,17 @@ import ./survey
 pub type White {
   pub readonly light: List<i32>,  // Each pixel's mean less its dark level, in 256ths of a count.
   pub readonly dark: List<i32>,   // The dark level that was taken out.
+  offsets: List<u16>,             // The counts in the dark at the shortest exposure.
   pub readonly dark_share: Int,   // Dark current over light, at worst, in ten-thousandths.
   pub readonly map: List<Pixel>,
   pub readonly exposure: Exposure,
   pub readonly temperature: Temperature,
   pub readonly taken_at: Duration,  // Just before its first frame, by the instrument's clock.
-} where light.size == map.size and dark.size == map.size and dark_share > 0
+}
+  where light.size == map.size
+    and dark.size == map.size
+    and offsets.size == map.size
+    and dark_share > 0
 
 pub fn White.staleness(
   self,
@@ -60,6 +65,19 @@ pub fn need_now(white: White, hardware: Hardware, settings: Settings) -> WhiteNe
 // How near a dark reading has to be to a root at this temperature, to leave its curve accurate.
 pub fn White.harmless_drift(self, temperature: Temperature) -> Drift {
   dark_current.harmless_drift(@dark_share, Int(temperature) - @temperature)
+}
+
+// Returns what `dark` would have been at a shorter exposure. Dark current shrinks with the exposure
+// and the rest doesn't, so that's on the line between `offsets` and `dark`.
+internal fn White.dark_at(self, exposure: Exposure, hardware: Hardware) -> List<i32> {
+  require hardware.shortest_exposure <= exposure < @exposure
+
+  part = (exposure - hardware.shortest_exposure).micros()
+  whole = (@exposure - hardware.shortest_exposure).micros()
+  List.filled_by(@dark.size, i => {
+    offset = Int(@offsets[i]) * steps_per_count
+    i32(offset + (@dark[i] - offset) * part / whole)
+  })
 }
 
 // With less of the white tile's light than this, a pixel's reflectance would be mostly noise.
@@ -140,6 +158,7 @@ pub fn take_white(hardware: Hardware, settings: Settings, guess: Exposure) -> (W
   white = White {
     light,
     dark: dark.mean,
+    offsets: surveyed.offsets,
     dark_share: dark_share(dark, surveyed.offsets, light, map, hardware),
     map,
     exposure: lit.exposure,

@@ -55,11 +55,18 @@ pub fn find(
   require dark.mean.size == hardware.pixels, white.dark.size == hardware.pixels
   require latest.counts.size == hardware.pixels
 
+  // Levels are only compared at the same exposure. So if this reading's is shorter, the reference's
+  // dark level is scaled down to judge it, and stands in for it to judge the check.
+  is_shorter = dark.exposure < white.exposure
+  before_dark = if is_shorter { white.dark_at(dark.exposure, hardware) } else { white.dark }
+  before_check = if is_shorter { white.dark } else { dark.mean }
+  temperature_before_check = if is_shorter { white.temperature } else { dark.temperature }
+
   until_dark = Leeway.new(white.temperature, dark.temperature, settings.max_dark_drift)
-  since_dark = Leeway.new(dark.temperature, latest.temperature, settings.max_dark_drift)
+  until_check = Leeway.new(temperature_before_check, latest.temperature, settings.max_dark_drift)
   List.filled_by(hardware.pixels, i => {
     level = i32(latest.counts[i]) * steps_per_count
-    has_jumped(white.dark[i], dark.mean[i], until_dark, hardware.saturation)
-      or has_jumped(dark.mean[i], level, since_dark, hardware.saturation)
+    has_jumped(before_dark[i], dark.mean[i], until_dark, hardware.saturation)
+      or has_jumped(before_check[i], level, until_check, hardware.saturation)
   })
 }

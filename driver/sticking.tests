@@ -1,3 +1,6 @@
+import ../simulator { Simulator, hardware }
+import ./darks
+
 // The margin is 400 on this sensor.
 fn jumps(earlier: i32, later: i32, warmer: Temperature) -> Bool {
   has_jumped(earlier, later, Leeway.new(25_000, 25_000 + warmer, 0), 100)
@@ -15,4 +18,21 @@ test jumps {
   1000, 299, -7000  => true
   1000, 1401, -7000 => true
   401, 0, -60_000   => true
+}
+
+test "a dark reading at half the exposure shows just the pixels that stuck"
+    with Instrument = Simulator.new() {
+  // Dark levels are about 23,000 counts here, and 12,000 at half the exposure.
+  Instrument.brightness = 0.05
+  Instrument.sensor_temperature = 55_000
+  (white, _) = reference.take_white(hardware, Settings {}, 1ms)
+
+  // Each pixel sticks at what would be its proper level at the other exposure.
+  Instrument.defects[7] = :stuck(u16(white.dark[7] / 256))
+  dark = darks.take_at(white.exposure / 2, hardware, Settings {}, white.map)
+  Instrument.defects.clear()
+  Instrument.defects[9] = :stuck(u16(dark.mean[9] / 256))
+
+  stuck = find(dark, check(white, hardware), white, hardware, Settings {})
+  expect stuck == List.filled_by(256, pixel => pixel is 7 | 9)
 }
