@@ -16,6 +16,7 @@ import ./driver/scanning { Scanner }
 import ./driver/settings as options
 import ./driver/sticking
 import ./driver/summary
+import ./driver/tries
 import ./instrument { Fault, Hardware, Instrument }
 import ./operator { Operator }
 
@@ -154,7 +155,8 @@ spec fn Driver.will_do(self, root: Reading, dark: Reading) -> Bool {
     and darks.distance(root, dark) <= white.harmless_drift(root.temperature)
 }
 
-// Measures the root on the window, at the white reference's exposure.
+// Measures the root on the window, at the white reference's exposure, or at half of it if the root
+// saturates there.
 pub fn Driver.measure(edit self) -> Curve fails Fault | Refusal uses Instrument {
   claim @white == old @white
   claim (fails Fault) == has_faulted()
@@ -275,9 +277,7 @@ pub fn Driver.measure(edit self) -> Curve fails Fault | Refusal uses Instrument 
   if @white_need() is some(need) { fail Refusal.needs_white(need) }
 
   white = @white else panic("`white_need` reports a missing reference")
-  lit = lighting.lit(@hardware.warmup, () => {
-    capture.average(@hardware, @settings, white.map, white.exposure)
-  })
+  lit = lighting.lit(@hardware.warmup, () => tries.read_root(white, @hardware, @settings))
 
   // The frames may have taken longer than planned, and the lamp may have warmed the sensor.
   if white.staleness(@settings, lit.ended, lit.temperature) is some(need) {

@@ -9,7 +9,7 @@ type Mishap = glossy_root | glinting_tile | dim_lamp | glaring_lamp
 fn run_into(edit kit: Rig, mishap: Mishap) {
   match mishap {
     :glossy_root => {
-      kit.bench.place(_ => 1.3)
+      kit.bench.place(_ => 2.5)
       _ = with Instrument = edit kit.bench { kit.driver.measure() }
       return
     }
@@ -24,7 +24,7 @@ fn run_into(edit kit: Rig, mishap: Mishap) {
 test "a lamp that misses its command after a refusal is told again" {
   var kit = Rig.new()
   kit.take_white()
-  call = kit.bench.calls + 17  // This puts the lamp out after the last spare frame.
+  call = kit.bench.calls + 28  // This puts the lamp out after the last spare frame.
   kit.bench.failing_calls = [call]
   expect run_into(edit kit, :glossy_root) fails Fault { code: call }
   expect kit.is_dark()

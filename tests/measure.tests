@@ -82,7 +82,7 @@ test "the tile, a root and its dark reading each get as many frames as the setti
   expect kit.bench.clock - clock == 1500ms + (2 * (frames + 1) + 3) * exposure
 }
 
-test "a saturated root is given just as many spare frames as the settings say" {
+test "a saturated root is given just as many spare frames as the settings say, in each try" {
   spare_frames = each(0, 3, 20)
   var kit = Rig.new(Settings { spare_frames })
   kit.take_white()
@@ -90,7 +90,10 @@ test "a saturated root is given just as many spare frames as the settings say" {
   before = kit.bench.lamp_time
   kit.bench.glint_every = 1
   expect kit.measure_root() fails Refusal.saturated
-  expect kit.bench.lamp_time - before == 1500ms + (spare_frames + 2) * exposure
+
+  // The second try's leftover frame has the first one's exposure.
+  expect kit.bench.lamp_time - before
+    == 1500ms + (spare_frames + 3) * exposure + (spare_frames + 1) * (exposure / 2)
 }
 
 // With the lamp off, a measurement reads three frames for stuck pixels, and any dark reading.

@@ -9,6 +9,13 @@ pub fn Rig.new(settings: Settings = Settings {}, hardware: Hardware = simulator.
   Rig { driver: Driver.new(hardware, settings), bench: Simulator.new(hardware) }
 }
 
+// It has just taken a white reference.
+pub fn ready_rig(settings: Settings = Settings {}) -> Rig {
+  var kit = Rig.new(settings)
+  kit.take_white()
+  kit
+}
+
 fn yellow_root(wavelength: F64) -> F64 { simulator.root_reflectance(wavelength, 0.8, 0.6) }
 
 pub fn Rig.take_white(edit self) {
@@ -16,8 +23,10 @@ pub fn Rig.take_white(edit self) {
   with Instrument = edit @bench { @driver.take_white() }
 }
 
-pub fn Rig.measure_root(edit self) -> Curve {
-  @bench.place(yellow_root)
+pub fn Rig.measure_root(edit self) -> Curve { @measure(yellow_root) }
+
+pub fn Rig.measure(edit self, reflectance: fn(F64) -> F64) -> Curve {
+  @bench.place(reflectance)
   with Instrument = edit @bench { @driver.measure() }
 }
 

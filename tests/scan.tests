@@ -2,13 +2,7 @@ import spectrometer { Curve, Refusal, Settings }
 import spectrometer/instrument { Fault, Instrument }
 import spectrometer/operator { Operator }
 import ./script { Step, is_near, play }
-import ./rig { Rig, gaps }
-
-fn ready_rig(settings: Settings = Settings {}) -> Rig {
-  var kit = Rig.new(settings)
-  kit.take_white()
-  kit
-}
+import ./rig { Rig, gaps, ready_rig }
 
 test "five spots share one warmup, even if they need a new dark reading, and are summed up" {
   var kit = ready_rig()

@@ -1,0 +1,131 @@
+// A root that runs out of spare frames, and is tried again at half the exposure.
+
+import spectrometer { Curve, Refusal, Settings }
+import spectrometer/instrument { Fault, Hardware }
+import spectrometer/simulator
+import ./script { is_near }
+import ./rig { Rig, gaps, ready_rig }
+
+fn count_near(points: [Int?], wanted: Int, margin: Int) -> Int {
+  points.count(point => is_near(point, wanted, margin))
+}
+
+test "a glossy root gets its curve on one lighting, and the next starts at the full exposure" {
+  start = ready_rig()
+  var kit = copy start
+  glossy = kit.measure(_ => 1.3)
+  expect glossy.exposure == 8248us and count_near(glossy.reflectance, 13_000, 100) == 256
+  expect kit.bench.lightings == start.bench.lightings + 1
+  expect 1800ms <= kit.bench.lamp_time - start.bench.lamp_time <= 1830ms
+
+  next = kit.measure(_ => 0.6)
+  expect next.exposure == 16_497us and count_near(next.reflectance, 6000, 50) == 256
+}
+
+test "a root that doesn't saturate is read once" {
+  var kit = ready_rig()
+  before = kit.bench.lamp_time
+  expect kit.measure(_ => 1.15).exposure == 16_497us
+  expect kit.bench.lamp_time - before == 1_780_449us
+}
+
+test "a root that saturates twice is refused" {
+  start = ready_rig()
+  var kit = copy start
+  expect kit.measure(_ => 2.5) fails Refusal.saturated
+  expect kit.is_dark() and kit.bench.lightings == start.bench.lightings + 1
+  expect 1740ms <= kit.bench.lamp_time - start.bench.lamp_time <= 1770ms
+}
+
+test "a root that's only glossy at some wavelengths is on the usual scale at all of them" {
+  var kit = ready_rig()
+  curve = kit.measure(wavelength => if wavelength < 600.0 { 0.3 } else { 1.5 })
+  expect curve.exposure == 8248us
+  expect is_near(curve.reflectance[25], 3000, 100) and is_near(curve.reflectance[200], 15_000, 100)
+}
+
+test "a pixel that sticks has no number after a second try, and at saturation stops both tries" {
+  var kit = ready_rig()
+  if each(false, true) { _ = kit.measure(_ => 1.3) }  // This leaves a dark reading to be reused.
+  kit.bench.defects[25] = :stuck(9000)
+  curve = kit.measure(_ => 1.3)
+  expect gaps(curve) == [25] and count_near(curve.reflectance, 13_000, 100) == 255
+
+  kit.bench.defects[25] = :stuck(65_000)
+  expect kit.measure(_ => 1.3) fails Refusal.saturated
+}
+
+test "a fault in either try, or after them, puts the light out, and the root then gets its curve" {
+  start = ready_rig()
+  var healthy = copy start
+  _ = healthy.measure(_ => 1.3)
+
+  for call in start.bench.calls + 1..=healthy.bench.calls {
+    var kit = copy start
+    kit.bench.failing_calls = [call]
+    expect kit.measure(_ => 1.3) fails Fault { code: call }
+    expect kit.is_dark()
+    expect count_near(kit.measure(_ => 1.3).reflectance, 13_000, 100) == 256
+  }
+}
+
+test "there's no second try if half the exposure is under the shortest" {
+  (shortest_exposure, brightness, is_allowed) =
+    each((8248us, 0.97, true), (8249us, 0.97, false), (1us, 16_500.0, false))
+  var kit = Rig.new(hardware: Hardware {
+    ..simulator.hardware,
+    shortest_exposure,
+    longest_exposure: 16_497us,
+  })
+
+  kit.bench.brightness = brightness
+  kit.take_white()
+  expect kit.driver.white?.exposure == if shortest_exposure == 1us { 1us } else { 16_497us }
+  if is_allowed {
+    expect kit.measure(_ => 1.3).exposure == shortest_exposure
+  } else {
+    expect kit.measure(_ => 1.3) fails Refusal.saturated
+  }
+}
+
+test "an odd exposure is scaled by the exact ratio, and not by two" {
+  var kit = Rig.new(hardware: Hardware { ..simulator.hardware, longest_exposure: 41us })
+  kit.bench.brightness = 395.0
+  kit.take_white()
+  curve = kit.measure(_ => 1.3)
+  expect kit.driver.white?.exposure == 41us and curve.exposure == 20us
+  expect count_near(curve.reflectance, 13_000, 100) == 256
+}
+
+test "a reference that goes stale during the second try is refused" {
+  var kit = ready_rig()
+  white = kit.driver.white else panic("there's a white reference")
+  if each(false, true) {
+    kit.bench.pass_time(white.taken_at + 10m - 1800ms - kit.bench.clock)
+    expect kit.measure(_ => 1.3) fails Refusal.needs_white(:too_old)
+  } else {
+    kit.bench.sensor_temperature += 1980
+    kit.bench.warming_per_frame = 1
+    expect kit.measure(_ => 1.3) fails Refusal.needs_white(:temperature_changed)
+  }
+}
+
+test "a second try is judged too dark by its scaled numbers" {
+  var kit = ready_rig()
+  expect kit.measure(wavelength => if 700.0 < wavelength < 740.0 { 1.5 } else { 0.03 }) succeeds
+  expect kit.measure(wavelength => if 700.0 < wavelength < 740.0 {
+    1.5
+  } else {
+    0.01
+  }) fails Refusal.root_too_dark
+}
+
+test "a second try's dark reading is kept for the next" {
+  var kit = ready_rig()
+  _ = kit.measure(_ => 1.3)
+  before = kit.bench.clock - kit.bench.lamp_time
+  _ = kit.measure(_ => 1.3)
+
+  // That's just the check for stuck pixels, and its leftover.
+  expect kit.bench.clock - kit.bench.lamp_time - before == 8248us + 2 * 16_497us
+}
