@@ -13,6 +13,7 @@ import ./refusal { Refusal }
 import ./settings { Drift, Settings }
 import ./sticking
 import ./summary { Spot, Summary }
+import ./tries
 
 pub data Scan {
   spots: List<Spot>,
@@ -195,7 +196,7 @@ fn Scanner.read_root(self, _position: ProofOnly<Int>) -> Reading {
   claim fails Fault or Instrument.read_frame returned _
   claim never uses Operator.ask
 
-  root = capture.average(@hardware, @settings, @white.map, @white.exposure)
+  root = tries.read_root(@white, @hardware, @settings)
   if @white.staleness(@settings, root.ended, root.temperature) is some(need) {
     fail Refusal.needs_white(need)
   }

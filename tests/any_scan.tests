@@ -7,7 +7,7 @@ import spectrometer/simulator
 import ./script { Step, is_near, play }
 import ./rig { Rig }
 
-// A saturated spot takes three frames here, as a good one does.
+// A saturated try takes three frames here, as a good one does.
 fn small_rig(idle_limit: Duration = 250ms) -> Rig {
   settings = Settings { frames: 2, spare_frames: 1, dark_readings: each(1, 3), idle_limit }
   var kit = Rig.new(settings, Hardware { ..simulator.hardware, pixels: 20 })
@@ -21,12 +21,13 @@ table Sample | percent: Int {
   dull       | 20
   pale       | 90
   glossy     | 130
+  glaring    | 250
 }
 
 table refusal_for(sample: Sample) -> Refusal? {
-  :black  => :root_too_dark
-  :glossy => :saturated
-  else    => none
+  :black   => :root_too_dark
+  :glaring => :saturated
+  else     => none
 }
 
 type Waits = Int where 0 <= it <= 5
@@ -47,6 +48,7 @@ fn Turn.steps(self) -> List<Step> {
 
 test "whatever happens between spots, each gets its own true curve or refusal" (turns: Turns) {
   var kit = small_rig()
+  exposure = kit.driver.white?.exposure else panic("there's a white reference")
   run = play(edit kit, turns.flat_map(turn => turn.steps()))
   stale = turns.find_where(turn => turn.warmer is some(warmer) and warmer.abs() > 2000)
   kept = turns[..stale else turns.size]
@@ -59,6 +61,8 @@ test "whatever happens between spots, each gets its own true curve or refusal" (
 
   for at, spot in run.scan.spots {
     :curve(curve) = spot else continue
+    is_second_try = kept[at].sample is :glossy
+    expect curve.exposure == if is_second_try { exposure / 2 } else { exposure }
     for pixel, point in curve.reflectance {
       if kept[..=at].any(turn => turn.sticks == pixel) {
         expect point is none
@@ -71,7 +75,7 @@ test "whatever happens between spots, each gets its own true curve or refusal" (
   }
 }
 
-test "at a steady temperature, only the idle limit costs another warmup" (
+test "at a steady temperature, only idling or a second try costs another warmup" (
   turns: Turns,
   warmer: Warmer,
   limit: Milliseconds,
@@ -81,29 +85,43 @@ test "at a steady temperature, only the idle limit costs another warmup" (
   steady = turns.flat_map(turn => Turn { ..turn, warmer: none }.steps())
   run = play(edit kit, [Step.move_to(i32(25_000 + warmer))] + steady)
 
-  var lightings = 0, lamp_time = 0s
-  for at, turn in turns {
+  var lightings = 0, lamp_time = 0s, is_lit = false, has_half_dark = false, leftover = exposure
+  for turn in turns {
     if warmer.abs() > 2000 { break }
-    if at == 0 or 100 * turn.waits >= limit { lightings += 1 }
-    if at > 0 { lamp_time += min(turn.waits, limit.ceil_div(100)) * 100ms }
-    lamp_time += 3 * exposure
+    if is_lit { lamp_time += min(turn.waits, limit.ceil_div(100)) * 100ms }
+    if not is_lit or 100 * turn.waits >= limit {
+      lightings += 1
+      leftover = exposure
+    }
+
+    has_second_try = turn.sample is :glossy | :glaring
+    lamp_time += leftover + 2 * exposure
+    if has_second_try { lamp_time += exposure + 2 * (exposure / 2) }
+    leftover = if has_second_try { exposure / 2 } else { exposure }
+
+    // The lamp goes out for a dark reading at half the exposure, which a table of one can't keep.
+    is_lit = turn.sample is not :glossy or has_half_dark
+    if turn.sample is :glossy { has_half_dark = kit.driver.settings.dark_readings > 1 }
   }
 
   expect run.lightings == lightings and run.lamp_time == lamp_time + lightings * 1500ms
 }
 
 test "whichever call fails, the scan fails with the light out, and the next one works" {
-  // It takes dark readings before and after a lighting, refuses a spot and lets the lamp idle.
+  // It takes dark readings before and after a lighting, refuses a spot, lets the lamp idle and
+  // saves a spot by a second try.
   steps: List<Step> = [
     :move_to(25_500),
     :ready,
-    :gray(1.3),
+    :gray(2.5),
     :ready,
     :gray(0.5),
     :move_to(26_000),
     :ready,
     :ready,
     :not_yet(4),
+    :ready,
+    :gray(1.3),
     :ready,
   ]
   start = small_rig()
@@ -115,7 +133,7 @@ test "whichever call fails, the scan fails with the light out, and the next one 
     kit.bench.failing_calls = [call]
     expect play(edit kit, steps) fails Fault { code: call }
     expect kit.is_dark()
-    expect play(edit kit, steps).refusals() == [none, :saturated, none, none, none]
+    expect play(edit kit, steps).refusals() == [none, :saturated, none, none, none, none]
   }
 }
 

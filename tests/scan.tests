@@ -35,7 +35,7 @@ test "the lamp is first lit at \"ready\", and goes out at the idle limit" {
 
 test "the caller hears of a refused spot, which doesn't end the scan or enter its summary" {
   var kit = ready_rig()
-  run = play(edit kit, [0.4, 1.3, 0.5, 0.01, 0.9].flat_map(share => [Step.gray(share), :ready]))
+  run = play(edit kit, [0.4, 2.5, 0.5, 0.01, 0.9].flat_map(share => [Step.gray(share), :ready]))
   expect run.refusals() == [none, :saturated, none, :root_too_dark, none]
   expect run.told() == [none, none, :saturated, none, :root_too_dark, none]
   expect run.questions.map(progress => progress.spots) == [0, 1, 2, 3, 4, 5]
@@ -94,7 +94,7 @@ test "\"done\" at once gives no spots, no summary and no lamp time" {
 
 test "\"ready\" for ever fills the scan on one lighting, whether or not its spots are refused" {
   var kit = ready_rig()
-  (sample, curves) = each((Step.carotene(0.8), 64), (Step.gray(1.3), 0))
+  (sample, curves) = each((Step.carotene(0.8), 64), (Step.gray(2.5), 0))
   run = play(edit kit, [sample] + List.filled(100, Step.ready))
   expect run.scan.spots.size == 64 and run.curves().size == curves
   expect run.scan.ending == :full and run.questions.size == 64

@@ -3,7 +3,7 @@
 import spectrometer { Curve, Refusal, Settings }
 import spectrometer/instrument { Fault, Hardware }
 import spectrometer/simulator
-import ./script { is_near }
+import ./script { Step, is_near, play }
 import ./rig { Rig, gaps, ready_rig }
 
 fn count_near(points: [Int?], wanted: Int, margin: Int) -> Int {
@@ -128,4 +128,32 @@ test "a second try's dark reading is kept for the next" {
 
   // That's just the check for stuck pixels, and its leftover.
   expect kit.bench.clock - kit.bench.lamp_time - before == 8248us + 2 * 16_497us
+}
+
+test "in a scan, both tries are one spot, whose curve counts like any other" {
+  var kit = ready_rig()
+  run = play(edit kit, [0.4, 1.3, 0.5, 0.01, 0.9].flat_map(share => [Step.gray(share), :ready]))
+  expect run.told() == [none, none, none, none, :root_too_dark, none]
+  expect run.refusals() == [none, none, none, :root_too_dark, none]
+  expect run.curves().map(curve => curve.exposure) == [16_497us, 8248us, 16_497us, 16_497us]
+  expect count_near(run.summary().mean, 7750, 100) == 256
+  expect count_near(run.summary().spread, 9000, 150) == 256
+}
+
+test "the lamp only goes out after a glossy spot that needs a dark reading" {
+  (dark_readings, lightings) = each((16, 2), (2, 2), (1, 4))
+  var kit = ready_rig(Settings { dark_readings })
+  run = play(edit kit, [:gray(1.3), :ready, :ready, :ready, :ready])
+  expect run.curves().count(curve => count_near(curve.reflectance, 13_000, 100) == 256) == 4
+  expect run.lightings == lightings
+}
+
+test "one check for stuck pixels serves both exposures of a lighting, even in heat and dim light" {
+  var kit = Rig.new()
+  kit.bench.brightness = each(1.0, 0.05)
+  kit.bench.sensor_temperature = each(25_000, 55_000)
+  kit.take_white()
+  run = play(edit kit, [:gray(0.5), :ready, :stick(25, 40_000), :gray(1.6), :ready])
+  expect run.lightings == 1 and run.curves().map(gaps) == [[25], [25]]
+  expect run.curves()[1].exposure == run.curves()[0].exposure / 2
 }
