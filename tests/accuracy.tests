@@ -3,7 +3,7 @@
 import spectrometer { Settings }
 import spectrometer/instrument { Fault, Hardware }
 import spectrometer/simulator { Simulator }
-import ./script { Step, play }
+import ./script { Step, is_near, play }
 import ./rig { Rig, gaps }
 
 // The worst error of a root that's `warmer` than its white reference, in ten-thousandths.
@@ -103,4 +103,29 @@ test "a fault during an extra dark reading is still reported" {
   kit.bench.failing_calls = [call]
   expect kit.measure_root() fails Fault { code: call }
   expect kit.is_dark()
+}
+
+test "a second try is within twice those bounds, and loses no healthy pixel" {
+  (brightness, start, shortest_exposure, bound) = each(
+    (60.0, 38_000, 20us, 100),
+    (1.0, 38_000, 20us, 100),
+    (0.25, 24_000, 20us, 100),
+    (0.05, 10_000, 20us, 200),
+    (0.05, 55_000, 20us, 200),
+    (0.05, 55_000, 88ms, 200),  // That's nearly the halved exposure, and is full of dark current.
+    (390.0, 55_000, 20us, 200),
+  )
+
+  var kit = Rig.new(hardware: Hardware { ..simulator.hardware, pixels: 40, shortest_exposure })
+  kit.bench.brightness = brightness
+  kit.bench.sensor_temperature = i32(start)
+  kit.take_white()
+  exposure = kit.driver.white?.exposure else panic("there's a white reference")
+  (percent, sign) = (each(160, 220), each(1, -1))
+  for step in 0..=20 {
+    kit.bench.sensor_temperature = i32(start + sign * step.pow(3) / 4)
+    curve = kit.measure(_ => F64(percent) / 100.0)
+    expect curve.exposure == exposure / 2
+    expect curve.reflectance.all(point => is_near(point, 100 * percent, bound))
+  }
 }

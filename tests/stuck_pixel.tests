@@ -1,7 +1,7 @@
 // A pixel that sticks after the white reference, and so isn't in its map.
 
 import spectrometer { Refusal, Settings }
-import spectrometer/instrument { Hardware, Instrument }
+import spectrometer/instrument { Exposure, Hardware, Instrument }
 import spectrometer/simulator
 import ./rig { Rig, gaps }
 
@@ -121,7 +121,8 @@ test "and however fast they let it change, where dark current is at its highest"
   kit.bench.sensor_temperature = 53_000
   kit.bench.warming_per_frame = i32(per_frame * each(1, -1))
   kit.take_white()
-  expect gaps(kit.measure_root()).is_empty()
+  curve = if each(false, true) { kit.measure(_ => 1.8) } else { kit.measure_root() }
+  expect gaps(curve).is_empty()
 }
 
 // Puts a spike in one frame.
@@ -166,5 +167,40 @@ test "a stuck pixel is only missed near its own dark level, even in heat and dim
     var kit = copy start
     kit.bench.defects[pixel] = :stuck(u16(level))
     expect gaps(kit.measure_root()) == [pixel]
+  }
+}
+
+fn dark_level(start: Rig, pixel: Size, exposure: Exposure) -> Int {
+  var bench = copy start.bench, frame = List.filled(start.bench.hardware.pixels, u16(0))
+  with Instrument = edit bench {
+    Instrument.set_exposure(exposure)
+    for _ in 0..2 { Instrument.read_frame(edit frame) }
+  }
+
+  frame[pixel]
+}
+
+test "a second try misses no more, whether the pixel is stuck now or was in the dark reading" {
+  var start = Rig.new(Settings { frames: 2 }, Hardware { ..simulator.hardware, pixels: 20 })
+  start.bench.brightness = each(0.05, 1.0, 300.0)
+  start.bench.sensor_temperature = each(10_000, 40_000, 53_000)
+  start.take_white()
+  start.bench.sensor_temperature += each(0, 250, 2000, -2000)
+  exposure = start.driver.white?.exposure else panic("there's a white reference")
+  (pixel, has_recovered) = (each(0, 3), each(false, true))
+  dark = dark_level(start, pixel, if has_recovered { exposure / 2 } else { exposure })
+  for level in 0..65_000 by 1000 {
+    if level > 0 and (level - dark).abs() <= 65_000 / 64 + dark / 3 { continue }
+    var kit = copy start
+    if has_recovered { kit.bench.defects[pixel] = :stuck(u16(level)) }
+    _ = kit.measure(_ => 1.8)
+    if has_recovered {
+      kit.bench.defects.clear()
+    } else {
+      kit.bench.defects[pixel] = :stuck(u16(level))
+    }
+
+    curve = kit.measure(_ => 1.8)
+    expect curve.exposure == exposure / 2 and gaps(curve) == [pixel]
   }
 }
