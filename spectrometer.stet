@@ -59,7 +59,7 @@ pub fn Driver.new(hardware: Hardware, settings: Settings = Settings {}) -> Drive
   Driver { hardware, settings }
 }
 
-// A call's first average is of the tile or the root, and a later one is a dark reading.
+// A call's first average is of the tile, and a later one is a dark reading.
 spec fn is_light_right_for_average() -> Bool {
   if capture.average called { lighting.is_dark() } else { lighting.is_shining() }
 }
@@ -166,8 +166,11 @@ pub fn Driver.measure(edit self) -> Curve fails Fault | Refusal uses Instrument 
   // light or of pixels.
   claim if fails Refusal(_) {
     last Driver.white_need returned some(_)
-      or (capture.average.calls.size == 1 and not (old self).white_is_fresh())
-      or capture.average failed :saturated
+      or (tries.read_root returned _
+        and darks.take_for never called
+        and not (old self).white_is_fresh())
+      or tries.read_root failed :saturated
+      or darks.take_for failed :saturated
       or darks.take_for failed :unsteady_temperature
       or (last curve.reflectance returned points and curve.is_mostly_dark(points))
       or (last curve.reflectance returned points and curve.is_blank(points))
@@ -180,7 +183,7 @@ pub fn Driver.measure(edit self) -> Curve fails Fault | Refusal uses Instrument 
 
   // A dark reading is taken exactly if none in the table will do.
   claim before darks.take_for(root, _, _, _) {
-    capture.is_average(0, root)
+    tries.is_root(root)
       and every dark in old @dark_table.readings { not (old self).will_do(root, dark) }
   }
 
@@ -209,6 +212,10 @@ pub fn Driver.measure(edit self) -> Curve fails Fault | Refusal uses Instrument 
     last capture.average returned latest and latest == lit and (old self).white_is_fresh()
   }
 
+  // The root gets one round of tries, and any other average is a dark reading.
+  claim tries.read_root.calls.size <= 1
+  claim never uses capture.average except [tries.read_root, darks.take_at]
+
   // The lamp is lit at most once, and only while the reference is fresh.
   claim before Instrument.set_lamp(lamp) { lamp is :off or (old self).white_is_fresh() }
   claim before Instrument.set_lamp(lamp) { lamp is :off or (old self).white_will_last() }
@@ -218,13 +225,18 @@ pub fn Driver.measure(edit self) -> Curve fails Fault | Refusal uses Instrument 
   claim before Instrument.read_frame(_) { lighting.is_steady(old @hardware.warmup) }
   claim before Instrument.pause(wait) { lighting.is_only_warmup(wait, old @hardware.warmup) }
 
-  // Frames are taken at the reference's exposure, and judged by its map.
+  // Each root's tries start from the reference's exposure.
+  claim before tries.read_root(white, hardware, settings) {
+    old @white == white and hardware == old @hardware and settings == old @settings
+  }
+
+  // Each average has all its frames and spares, and they're judged by the reference's map.
   claim before capture.average(hardware, settings, map, exposure) {
     old @white is some(white)
       and hardware == old @hardware
       and settings == old @settings
       and map == white.map
-      and exposure == white.exposure
+      and (exposure == white.exposure or tries.is_half(exposure, white))
   }
 
   claim never uses accumulator.Accumulator.offer except [capture.average]
@@ -235,9 +247,12 @@ pub fn Driver.measure(edit self) -> Curve fails Fault | Refusal uses Instrument 
 
   // A dark reading is taken with the lamp off and the shutter closed, and nothing else is stored
   // or subtracted.
-  claim before capture.average(_, _, _, _) { is_light_right_for_average() }
-  claim every dark in @dark_table.readings { (old self).is_dark_reading(dark) }
-  claim before darks.subtract(_, dark) { (old self).is_dark_reading(dark) }
+  claim before capture.average(_, _, _, _) {
+    if tries.read_root returned _ { lighting.is_dark() } else { lighting.is_shining() }
+  }
+
+  claim every dark in @dark_table.readings { darks.is_kept_or_taken(dark, old @dark_table) }
+  claim before darks.subtract(_, dark) { darks.is_kept_or_taken(dark, old @dark_table) }
 
   // Stuck pixels are looked for in the dark, and in the very reading that's subtracted.
   claim before sticking.check(_, _) { lighting.is_dark() }
@@ -250,10 +265,10 @@ pub fn Driver.measure(edit self) -> Curve fails Fault | Refusal uses Instrument 
   }
 
   // The curve is the root's light over the tile's, once the dark reading is taken out.
-  claim before darks.subtract(root, _) { capture.is_average(0, root) }
+  claim before darks.subtract(root, _) { tries.is_root(root) }
   claim if succeeds {
     @white is some(white) and any darks.subtract(root, dark) returned _ {
-      result.exposure == white.exposure
+      result.exposure == root.exposure
         and result.temperature == root.temperature
         and last sticking.find returned stuck
         and curve.is_made_of(result, root, dark, white, stuck, @hardware)
@@ -330,16 +345,24 @@ pub fn Driver.scan(edit self) -> Scan fails Fault | Refusal uses Instrument, Ope
     last Operator.ask returned :not_yet or lighting.is_new_warmup(wait, old @hardware.warmup)
   }
 
-  // Frames are taken at the reference's exposure, and judged by its map.
+  // Each root's tries start from the reference's exposure.
+  claim before tries.read_root(white, hardware, settings) {
+    old @white == white and hardware == old @hardware and settings == old @settings
+  }
+
+  // Each average has all its frames and spares, and they're judged by the reference's map.
   claim before capture.average(hardware, settings, map, exposure) {
     old @white is some(white)
       and hardware == old @hardware
       and settings == old @settings
       and map == white.map
-      and exposure == white.exposure
+      and (exposure == white.exposure or tries.is_half(exposure, white))
   }
 
   claim never uses accumulator.Accumulator.offer except [capture.average]
+
+  // Each average is a spot's try or a dark reading.
+  claim never uses capture.average except [Scanner.read_root, darks.take_at]
 
   // Spots are read in the light. Dark readings, and checks for stuck pixels, are made in the dark.
   claim before Scanner.read_root(_, _) { lighting.is_shining() }
@@ -350,6 +373,12 @@ pub fn Driver.scan(edit self) -> Scan fails Fault | Refusal uses Instrument, Ope
   // A spot's frames come after its own "ready", and the check for stuck pixels after all of them.
   claim before Scanner.read_root(scanner, position) {
     asking.is_ready(position) and old @white == scanner.white and old @settings == scanner.settings
+  }
+
+  // One "ready" gets one round of tries.
+  claim before Scanner.read_root(_, _) {
+    (after Scanner.read_root(_, _) returned _ { Operator.ask returned _ })
+      and (after Scanner.read_root(_, _) failed _ { Operator.ask returned _ })
   }
 
   claim before sticking.find(_, used, _, _, _) {

@@ -190,11 +190,13 @@ fn Scanner.wait(self, progress: Progress, last_frame: Duration?) -> Next {
 // Claims tell one spot's reading from another's by its position in the scan.
 fn Scanner.read_root(self, _position: ProofOnly<Int>) -> Reading {
   claim if succeeds {
-    capture.is_average(0, result) and reference.is_fresh(@white, @settings)
+    tries.is_root(result) and reference.is_fresh(@white, @settings)
   }
 
   claim fails Fault or Instrument.read_frame returned _
   claim never uses Operator.ask
+  claim tries.read_root.calls.size <= 1
+  claim never uses capture.average except [tries.read_root]
 
   root = tries.read_root(@white, @hardware, @settings)
   if @white.staleness(@settings, root.ended, root.temperature) is some(need) {
