@@ -40,6 +40,11 @@ That prints 80%, 52% and 24%. `stet run demo/main.stet` draws a morning's curves
 A call fails with a `Fault` from the instrument, or with a `Refusal` (driver/refusal.stet), which
 prints as advice for the operator. The driver can be used again after either.
 
+A wet root can shine more than the tile. If a root's frames run out of spares, it gets a second try at
+once, with the lamp still on, at half the reference's exposure. Its curve is on the usual scale, and
+its `exposure` is the one that it was read at. The root is refused as `saturated` if that try runs out
+too, as it does at 250% of the tile, or if half is under the `Hardware`'s shortest exposure.
+
 A root is refused as `root_too_dark` if more than half of its numbers would be under 200, which is 2%
 of the tile. Check the lamp, and that a root covers the window. **Take a new white reference after
 changing the lamp,** since the driver keeps the old one and can't tell that the lamp is another.
@@ -56,7 +61,7 @@ Pass `Settings` to `Driver.new` to change these. Temperatures are in thousandths
 | Setting | Default | Meaning |
 |-|-|-|
 | `frames` | 16 | Frames in an average, up to 65,536 |
-| `spare_frames` | 8 | Saturated frames that an average may skip before it's refused |
+| `spare_frames` | 8 | Saturated frames that an average may skip. Each of a root's tries has this many |
 | `dark_readings` | 16 | Size of the table of dark readings |
 | `max_dark_drift` | 250 | The outer limit on how far in temperature a dark reading may be from its use |
 | `max_white_age` | 10m | How old a white reference may be |
@@ -120,8 +125,8 @@ A scan that needs a reference at the very start is refused, and nothing is asked
 whole scan.
 
 The lamp is lit after the first `:ready`, and stays on until `idle_limit` after a spot's last frame.
-If the temperature moves, it may go out sooner, for a dark reading. The next spot then gets a whole
-warmup.
+If the temperature moves, or a spot takes a second try, it may go out sooner, for a dark reading. The
+next spot then gets a whole warmup. Both tries are one spot, with no question between them.
 
 Stuck pixels are looked for after each lighting, and have no number in any of its spots. That can
 change whether a spot is refused after you were told, so **go by `spots`.**
@@ -130,6 +135,9 @@ change whether a spot is refused after you were told, so **go by `spots`.**
 A root takes one warmup and 17 frames of lamp time, which is 1.8 s on the simulator. Dark readings
 take none, and nor do the three frames that look for stuck pixels. With 3,648 pixels, the driver's
 own work was about 30 µs a root on an x86-64 server (bench/main.stet).
+
+A glossy root's two tries take about 0.03 s more than that 1.8 s, since the first is soon given up on
+and the second's frames are short. A second try also needs a dark reading at its own exposure.
 
 A scan takes one warmup for each lighting, 17 frames for each spot and the waits between them. Five
 spots that are ready at once take 2.9 s. The driver's own work on 64 spots was about 5 ms.
@@ -140,7 +148,9 @@ On the simulator, with its usual noise and the default settings, a curve is with
 - **half a point up to 40 °C, at a `brightness` of 1 or more.** That limit is 7 °C lower for each
   halving of the brightness.
 
-Both take a temperature that's steady during each call or spot, and don't cover a faulty pixel that's
+**A curve from a second try may be twice as far from the truth:** two points, and one.
+
+These take a temperature that's steady during each call or spot, and don't cover a faulty pixel that's
 missed, or a spike too weak to saturate. Beyond them, the error can be larger, and the driver
 doesn't refuse.
 
@@ -156,10 +166,15 @@ pixel's lower count. It compares that with the root's dark reading, and that rea
 reference's. **A pixel has no number if either differs by over 1/64 of the range more than
 temperature can explain.**
 
+Those two frames are always at the reference's exposure. So after a second try, they're compared with
+the reference's dark reading, and the root's dark reading with the reference's scaled to half the
+exposure. **We assume that dark current is proportional to the exposure.**
+
 - A pixel that sticks near its own dark level may be missed, and give wrong numbers until the next
   reference. With the default settings, that's within 1/64 of the range plus a third of that level,
   or about 1,500 counts on the default simulator. A greater `max_white_drift` or `max_dark_drift`
   can widen it. So can a temperature that moves over 2 °C between a spot and the end of its lighting.
+  For a second try, it's the level at either exposure, and the 2 °C count from the reference.
 - So may one that only turns weak or leaky, or that's stuck for just part of a call. In a scan, that
   includes one that's stuck for a whole spot, and recovers before the lamp goes out.
 - A spike that moves a whole dark reading that far is taken for a pixel that stuck and recovered.
@@ -177,7 +192,7 @@ temperature can explain.**
 
 ## What's proved
 These hold whatever counts, times, temperatures and faults the instrument reports. "Curves" and "Dark
-readings" are about single measurements, and scans have a list of their own.
+readings" are about single measurements, and scans have a list of their own. "Tries" is about both.
 
 **Averages**
 - A frame enters an average only if no pixel that's mapped as working is saturated in it.
@@ -186,18 +201,24 @@ readings" are about single measurements, and scans have a list of their own.
 - An average is of exactly `frames` frames, rounded to the nearest 256th of a count. It's refused
   only when more than `spare_frames` were saturated.
 
+**Tries**
+- A root is first read at the reference's exposure, and only once unless that runs out of spares.
+- If it does, there's exactly one more try, at half that exposure rounded down, unless that's under
+  the shortest. No command to the lamp or the shutter, pause or question comes between them.
+- Each try is an average of its own, with all its frames and spares, and only the last makes the curve.
+
 **Curves**
-- Each number is the root's average less a dark reading, over the tile's average less its own,
-  rounded to the nearest ten-thousandth. A pixel has a number exactly if it's mapped as working,
-  got 1/64 of the range from the tile and wasn't found stuck. The curve has the root's temperature
-  and the tile's exposure.
+- Each number is the root's average less a dark reading, over the tile's average less its own, times
+  the tile's exposure over the root's, rounded to the nearest ten-thousandth. A pixel has a number
+  exactly if it's mapped as working, got 1/64 of the range from the tile and wasn't found stuck. The
+  curve has the temperature and the exposure that the root was read at.
 - Every curve has been checked for stuck pixels, with the lamp off and the shutter closed, and with
   the dark reading that's subtracted. Which pixels that finds is only tested.
 - A root gets a curve only if the white reference was within its limits of age and temperature, both
   before the lamp was lit and after the root's last frame.
 - Every curve has a number, and no more than half of its numbers are under 200.
-- A root is refused only if its curve would break that rule, it needs a fresh reference, an average
-  ran out of spare frames, or a new dark reading was too far off in temperature.
+- A root is refused only if its curve would break that rule, it needs a fresh reference, its last try
+  ran out of spare frames, or a new dark reading ran out of them or was too far off in temperature.
 - `white_need` returns none exactly if the reference is fresh and will last through the warmup and
   `frames` exposures, and only then is the lamp lit.
 
@@ -262,7 +283,8 @@ These are tested on the simulator, and nothing has been tried on real hardware.
 - A pixel that sticks after a reference has no number, within the limits above, and a healthy one
   keeps its number.
 - The search settles and a good tile isn't refused, even with glints or a stuck pixel.
-- How much lamp time a call takes, and that spots at a steady temperature share one warmup.
+- How much lamp time a call takes, and that spots at a steady temperature share one warmup, unless one
+  needs a dark reading for its second try.
 - A scan refuses a spot or drops a pixel only for good reason, and tells the caller of each refusal.
 - Which dark readings are kept, and the reason given for each refusal.
 - If any one operation faults, the call ends with the lamp off and the shutter closed, even around a
