@@ -192,7 +192,7 @@ exposure. **We assume that dark current is proportional to the exposure.**
 
 ## What's proved
 These hold whatever counts, times, temperatures and faults the instrument reports. "Curves" and "Dark
-readings" are about single measurements, and scans have a list of their own. "Tries" is about both.
+readings" are about single measurements, and scans have a list of their own. The rest apply to both.
 
 **Averages**
 - A frame enters an average only if no pixel that's mapped as working is saturated in it.
@@ -208,19 +208,21 @@ readings" are about single measurements, and scans have a list of their own. "Tr
 - Each try is an average of its own, with all its frames and spares, and only the last makes the curve.
 
 **Curves**
-- Each number is the root's average less a dark reading, over the tile's average less its own, times
-  the tile's exposure over the root's, rounded to the nearest ten-thousandth. A pixel has a number
-  exactly if it's mapped as working, got 1/64 of the range from the tile and wasn't found stuck. The
-  curve has the temperature and the exposure that the root was read at.
+- Each number is the root's light over the tile's, rounded to the nearest ten-thousandth. Light is an
+  average less its dark reading, divided by its exposure.
+- A curve has the temperature and the exposure that the root was read at.
+- A pixel has a number exactly if it's mapped as working, got 1/64 of the range from the tile and
+  wasn't found stuck.
 - Every curve has been checked for stuck pixels, with the lamp off and the shutter closed, and with
   the dark reading that's subtracted. Which pixels that finds is only tested.
 - A root gets a curve only if the white reference was within its limits of age and temperature, both
   before the lamp was lit and after the root's last frame.
-- Every curve has a number, and no more than half of its numbers are under 200.
-- A root is refused only if its curve would break that rule, it needs a fresh reference, its last try
-  ran out of spare frames, or a new dark reading ran out of them or was too far off in temperature.
+- Every curve is checked before it's given: it has numbers, and at most half of them are under 200.
+- A root is refused only if its curve fails that check, it needs a fresh reference, its last try ran
+  out of spare frames, or a new dark reading ran out of them or was too far off in temperature.
 - `white_need` returns none exactly if the reference is fresh and will last through the warmup and
-  `frames` exposures, and only then is the lamp lit.
+  `frames` exposures, and only then is the lamp lit. A root takes longer than that, above all with a
+  second try, so it can still be refused as too old.
 
 **White references**
 - `take_white` succeeds only if, after its last frame, the reference still has time for a warmup and
@@ -233,28 +235,31 @@ readings" are about single measurements, and scans have a list of their own. "Tr
 **Dark readings**
 - They're taken with the lamp off and the shutter closed, and the tile and roots with the lamp on
   and the shutter open.
-- The one that's subtracted has the same exposure, and is within `max_dark_drift`. The table never
-  has more than `dark_readings`.
-- A new one is tried for a curve exactly if none in the table is within both `max_dark_drift` and the
-  drift that the driver works out to be harmless. That it is harmless is only tested.
-- No root is refused for want of a dark reading while the table has one within `max_dark_drift`. Of
-  those and any new one, the nearest in temperature is used.
-- None from before the latest white reference is used.
+- The one that's subtracted *suits* the root: it has the exposure that the root was read at, and is
+  within `max_dark_drift`. So one at the reference's exposure never suits a second try.
+- A new one is tried exactly if none in the table suits the root and is near enough in temperature
+  for an accurate curve. The driver works out how near that is, and its answer is only tested.
+- No root is refused for want of a dark reading while the table has one that suits it. Of those and
+  any new one, the nearest in temperature is used.
+- None from before the latest white reference is used. The table never has more than `dark_readings`.
 
 **Scans**
+
+These cover the curves that a scan returns. That no spot is left out, and that no spot or pixel is
+refused without good reason, is only tested.
 - A spot's curve is made from an average that was taken in the light, after that spot's own "ready"
   and before the next question. Its leftover frame is dropped, so none comes from another spot.
-- Its numbers follow the first rule under "Curves". It has at least one, no more than half are under
-  200, and none is of a pixel that's mapped as faulty.
+- Its numbers, temperature and exposure are as under "Curves", and it gets the same check for having
+  no numbers or mostly dark ones. A pixel that's mapped as faulty, or barely lit, has no number.
 - The reference was within its limits after that spot's last frame. The lamp is only lit after a
   "ready", while the reference is fresh and will last through the warmup and `frames` exposures.
 - Its dark reading was taken with the lamp off and the shutter closed, at the same exposure, within
   `max_dark_drift` and no earlier than the reference. Which one is chosen is only tested.
 - It's checked for stuck pixels in the dark, after its frames and with that reading. One that's found
   has no number in any curve of that lighting.
-- The mean and the spread are as described above, over exactly the spots that got curves.
-- Between spots, the driver only pauses for 100 ms after a "not yet". With the lamp on, it first reads
-  the clock, and finds it short of `idle_limit` since just after the last spot's frames.
+- The mean and the spread are as described above, over exactly the curves in `spots`.
+- The driver waits for a spot only after a "not yet", and for 100 ms at a time. With the lamp on, it
+  begins no wait once `idle_limit` has passed since the last spot's frames.
 - A scan has at most 64 spots. It's only `:full` with that many, and only `:done` if it was told so.
   It's only refused for its reference, and before any question.
 
@@ -270,6 +275,7 @@ readings" are about single measurements, and scans have a list of their own. "Tr
 - They're about the commands that the driver gives and the answers that it gets. They can't tell if
   the lamp really lit, the shutter really closed, the thermometer is right, the sensor runs just one
   frame ahead, or the tile is on the window.
+- They go by the latest reading of the thermometer, which isn't read during an average's frames.
 - A lamp that fails both its commands stays on until a later `take_white`, `measure` or `scan` gets
   through.
 - They assume that the `Operator` leaves the instrument alone, and can't tell how long it takes.
@@ -285,7 +291,8 @@ These are tested on the simulator, and nothing has been tried on real hardware.
 - The search settles and a good tile isn't refused, even with glints or a stuck pixel.
 - How much lamp time a call takes, and that spots at a steady temperature share one warmup, unless one
   needs a dark reading for its second try.
-- A scan refuses a spot or drops a pixel only for good reason, and tells the caller of each refusal.
+- A scan lists every spot that it reads, refuses a spot or drops a pixel only for good reason, and
+  tells the caller of a refusal at the next question.
 - Which dark readings are kept, and the reason given for each refusal.
 - If any one operation faults, the call ends with the lamp off and the shutter closed, even around a
   refusal. After such a fault in a good measurement or a scan, the next try works.
