@@ -64,3 +64,76 @@ try. README.md now says that those are only tested.
 
 README.md also said that no root is refused for a dark reading while the table has one within
 `max_dark_drift`. That's only true of one at the root's own exposure, which a second try may lack.
+
+## 2027-01-08, at f1d8441
+Two bugs. The first is rare, but gives wrong numbers with no warning, and the second is small. The
+setup and "the root" are as in the review above.
+
+### What was tried
+That review mostly changed things between calls. This one wrapped the simulator in another
+`Instrument`, to change them during one.
+- At each of a reference's 48 frames, and each of a measurement's 37: a pixel that sticks for good, a
+  spike, a blank frame and a sample that's lifted. The next root was measured too.
+- About 21,000 references, at brightnesses from 0.02 to 9,000, with shortest exposures of 1 to 20 µs,
+  at 25 and 55 °C. With 10 or 20 µs, only the two ends of that range were refused.
+- Sensors of 8 to 14 bits, a slow readout, daylight, a fading lamp, frequent glints, small tables of
+  dark readings, and scans while the sensor warms or cools.
+- Adding the package to another project. Both of README.md's examples print what it says, and a
+  provider on the real clock works.
+
+Nothing panicked.
+
+### Bugs
+1. **A pixel that sticks for good during a call can give wrong numbers in later calls.** During
+   `take_white`, stick pixel 25 at 9,000 just after the tile's frames, and leave it stuck. A wrapper
+   can do that by calling `Bench.set_defect` in its `temperature`. Then measure the root.
+   - Right: pixel 25 has no number. SPEC.md has faulty pixels mapped. README.md allows a miss within
+     about 1,500 counts of the dark level, or for a pixel that's stuck for just part of a call. This
+     one is 7,400 counts off, and is stuck for the whole of every measurement.
+   - Seen: it reads 0, and still does 9 minutes later at 26.5 °C. A scan of five spots gives it a mean
+     of 0 and a spread of 0. Pixel 136 reads 0 too, if it sticks at 25,000.
+   - The window is short: 5 of the reference's frames at 9,000, 13 at 5,000 and 20 at 0.
+   - It also happens after a good reference. Measure the root at 26 °C, and stick pixel 25 at 3,800
+     after that call's 24th `read_frame`. That's 2,200 counts off its dark level. The next root should
+     have no number there, and reads 589.
+2. **A very bright tile is refused for a false reason.** Give the simulator and the driver a
+   `shortest_exposure` of 1 µs, and take a first reference at a brightness of 3,020.
+   - Right: anything but `too_bright`. NOTES.md says that a tile is only too bright if it's over 92%
+     at the shortest exposure, and this one fills 17% there. It fills 78% at 5 µs and 93% at 6 µs.
+   - Seen: "there's too much light, even at the shortest exposure". A brighter lamp, of 3,100, gets
+     "there's too little light", and one of 3,200 gets a reference.
+
+### For the owner to decide
+These add to the 12 above.
+
+Wrong numbers, with no warning:
+
+13. **A sample that moves during its frames is averaged in.** This seems the likeliest in the field.
+    A root that's lifted for its last 8 frames reads 1,753. If the tile tilts to 80% for its last 9,
+    the reference is accepted, and a sample of 80% then reads 9,016.
+14. **So is a blank frame.** One frame of zeros puts the root 5 points out. In the tile's frames, it
+    does that to every root until the next reference.
+15. **A spike in a dark frame lasts.** One count of 15,000 in a root's dark reading makes pixel 25 read
+    about 3,015, for that root and the next. In the reference's, it reads 3,175, and 3,715 at 26 °C.
+16. **Daylight can pass for a root.** A leak of 1% of the range at each pixel puts the root 7 points
+    out. With 2%, an empty window gets a curve.
+17. **A blown lamp can still give a curve.** Take a reference at 55 °C and a brightness of 0.05, and
+    blow the lamp. With a `warming_per_frame` of -11 to -14 (cooling by about 4 °C a minute), the root
+    gets 256 numbers, and pixel 25 reads 497 to 631.
+18. **A reference that's refused as too dim leaves the old one in use.** After that refusal at a
+    brightness of 0.027, `white_need` says none, and a sample of 80% reads 210.
+19. **A sensor that clips just under `saturation` never looks saturated.** With 65,535 in the driver's
+    `Hardware`, and the simulator's 65,000, a sample of 150% gets no second try, and pixel 136 reads
+    11,754.
+20. **A pixel that's too sensitive isn't mapped, and sets the exposure.** With pixel 136 at
+    `weak(10.0)`, the root is 1.2 points out. At `weak(30.0)`, 102 healthy pixels have no number.
+21. **An 8-bit sensor misses README.md's bounds,** which don't name a bit depth. The root is 1.1 points
+    out, and 2 at 55 °C and a brightness of 0.05. With 10 bits or more, it met them.
+
+Lost work or lamp time:
+
+22. **With a slow readout and many frames, every reference succeeds and every root is refused.** With
+    4 ms of readout a frame and 10,000 `frames`, `white_need` says none. The root then burns the lamp
+    for 206 s and is refused as too old, and the same happens after a new reference.
+23. **A root just at saturation costs more than README.md's extra 0.03 s.** A sample of 118.366% takes
+    2.06 s of lamp time.
