@@ -1,9 +1,7 @@
 # Notes
 
 ## Open questions
-- What if half the reference's exposure is under the data sheet's shortest? We keep rule 8, so the
-  root gets no second try and is refused as saturated. A try at the shortest exposure could save some
-  of those roots, but the ticket only asks for half.
+None.
 
 ## Rules that must always hold
 A root here is a single measurement or a spot of a scan.
@@ -18,7 +16,8 @@ A root here is a single measurement or a spot of a scan.
 6. The dark reading that is subtracted was taken with the lamp off and the shutter closed, at the
    same exposure and nearly the same temperature, and no earlier than the white reference.
 7. A pixel that is mapped as faulty never puts a number in a curve.
-8. No exposure is outside the data sheet's limits.
+8. No exposure is outside the data sheet's limits. So a root gets no second try if half the
+   reference's exposure is under the shortest.
 9. While the caller answers at once, the lamp never burns between spots for more than the idle limit
    plus 100 ms.
 10. A scan's mean and spread come from exactly the spots that got curves, and no frame exposed on one
