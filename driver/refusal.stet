@@ -13,6 +13,7 @@ pub type Refusal =
   | root_too_dark
   | white_cannot_last
   | no_usable_pixels
+  | unsteady_root
 
 Refusal is Shown {
   fn text(self) -> LogLine {
@@ -32,6 +33,7 @@ Refusal is Shown {
         "the white reference can't last for one root: use fewer frames, or allow a greater age"
       :no_usable_pixels =>
         "no pixel gave a number: check the sensor, and take a new white reference"
+      :unsteady_root => "the root didn't read steadily: hold it still and try again"
     }
   }
 }

@@ -1,9 +1,10 @@
 import spectrometer { Curve, Driver, Settings }
 import spectrometer/instrument { Hardware, Instrument }
-import spectrometer/simulator { Simulator }
+import spectrometer/simulator { Bench, Simulator }
+import ./meddler { Meddler, Upsets }
 
-// A driver and its simulated instrument.
-pub data Rig { driver: Driver, bench: Simulator }
+// A driver and its simulated instrument. The upsets are for the next call alone.
+pub data Rig { driver: Driver, bench: Simulator, upsets: Upsets = Map() }
 
 pub fn Rig.new(settings: Settings = Settings {}, hardware: Hardware = simulator.hardware) -> Rig {
   Rig { driver: Driver.new(hardware, settings), bench: Simulator.new(hardware) }
@@ -18,16 +19,24 @@ pub fn ready_rig(settings: Settings = Settings {}) -> Rig {
 
 fn yellow_root(wavelength: F64) -> F64 { simulator.root_reflectance(wavelength, 0.8, 0.6) }
 
+pub fn Rig.next_meddler(edit self) -> Meddler { Meddler { upsets: replace(edit @upsets, Map()) } }
+
 pub fn Rig.take_white(edit self) {
   @bench.place_white_tile()
-  with Instrument = edit @bench { @driver.take_white() }
+  var wrapper = @next_meddler()
+  with Instrument, Bench = edit @bench {
+    with Instrument = edit wrapper { @driver.take_white() }
+  }
 }
 
 pub fn Rig.measure_root(edit self) -> Curve { @measure(yellow_root) }
 
 pub fn Rig.measure(edit self, reflectance: fn(F64) -> F64) -> Curve {
   @bench.place(reflectance)
-  with Instrument = edit @bench { @driver.measure() }
+  var wrapper = @next_meddler()
+  with Instrument, Bench = edit @bench {
+    with Instrument = edit wrapper { @driver.measure() }
+  }
 }
 
 pub fn Rig.is_dark(self) -> Bool { @bench.lamp == :off and @bench.shutter == :closed }

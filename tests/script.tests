@@ -22,7 +22,11 @@ pub data Run { scan: Scan, questions: List<Progress>, lightings: Int, lamp_time:
 pub fn play(edit kit: Rig, script: [Step]) -> Run {
   (lightings, lamp_time) = (kit.bench.lightings, kit.bench.lamp_time)
   var player = Player { steps: script.reversed() + [Step.carotene(0.8)] }
-  scan = with Instrument, Bench = edit kit.bench, Operator = edit player { kit.driver.scan() }
+  var wrapper = kit.next_meddler()
+  scan = with Instrument, Bench = edit kit.bench, Operator = edit player {
+    with Instrument = edit wrapper { kit.driver.scan() }
+  }
+
   expect kit.is_dark()
   Run {
     scan,
@@ -79,4 +83,8 @@ pub fn Run.summary(self) -> Summary { @scan.summary else panic("no spot got a cu
 
 pub fn is_near(point: Int?, wanted: Int, margin: Int) -> Bool {
   point is some(number) and (number - wanted).abs() <= margin
+}
+
+pub fn count_near(points: [Int?], wanted: Int, margin: Int) -> Int {
+  points.count(point => is_near(point, wanted, margin))
 }

@@ -3,12 +3,8 @@
 import spectrometer { Curve, Refusal, Settings }
 import spectrometer/instrument { Fault, Hardware }
 import spectrometer/simulator
-import ./script { Step, is_near, play }
+import ./script { Step, count_near, is_near, play }
 import ./rig { Rig, gaps, ready_rig }
-
-fn count_near(points: [Int?], wanted: Int, margin: Int) -> Int {
-  points.count(point => is_near(point, wanted, margin))
-}
 
 test "a glossy root gets its curve on one lighting, and the next starts at the full exposure" {
   start = ready_rig()

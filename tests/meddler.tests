@@ -1,0 +1,34 @@
+// Wraps the simulator, to change things partway through a call.
+
+import spectrometer/instrument { Instrument, Temperature }
+import spectrometer/simulator { Bench }
+
+// A blank or a spike spoils its own frame. The rest happen just after theirs, so they show from the
+// next frame but one.
+pub type Upset =
+  | blank
+  | spike(Int, u16)
+  | gray(F64)  // The sample reflects this share at every wavelength.
+  | stick(Int, u16)
+  | move_to(Temperature)
+
+// Each has the number of its frame, counting from 1, leftovers included.
+pub type Upsets = Map<Int, Upset>
+
+pub data Meddler { upsets: Upsets, frames: Int = 0 }
+
+pub Meddler is Instrument {
+  forward set_lamp, set_shutter, set_exposure, temperature, now, pause
+
+  fn read_frame(edit self, edit frame: [u16]) {
+    Instrument.read_frame(edit frame)
+    @frames += 1
+    match @upsets.get(@frames) else return {
+      :blank => frame.fill(0)
+      :spike(pixel, count) => frame[pixel] = count
+      :gray(share) => simulator.place(_ => share)
+      :stick(pixel, level) => Bench.set_defect(pixel, :stuck(level))
+      :move_to(temperature) => Bench.set_temperature(temperature)
+    }
+  }
+}

@@ -1,0 +1,56 @@
+// A tile or a root whose frames don't agree, as it moved or one was blank.
+
+import spectrometer { Refusal }
+import ./script { count_near, play }
+import ./rig { Rig, ready_rig }
+
+test "a root that's lifted during its frames is refused" {
+  var kit = ready_rig()
+  kit.upsets[8] = :gray(0.0)
+  expect kit.measure_root() fails Refusal.unsteady_root
+}
+
+expect "{Refusal.unsteady_root}".contains("hold it still and try again")
+
+test "a sample that drops by under 1/64 of the range is averaged" {
+  var kit = ready_rig()
+  kit.upsets[8] = :gray(0.78)
+  expect count_near(kit.measure(_ => 0.8).reflectance, 7900, 50) == 256
+}
+
+test "one that drops further, or has a blank frame, is refused with no second try" {
+  start = ready_rig()
+  var kit = copy start
+  if each(false, true) { kit.upsets[5] = :blank } else { kit.upsets[8] = :gray(each(0.76, 0.0)) }
+  expect kit.measure(_ => 0.8) fails Refusal.unsteady_root
+  expect kit.is_dark() and kit.bench.lightings == start.bench.lightings + 1
+  expect kit.bench.lamp_time - start.bench.lamp_time <= 1_780_449us
+  expect count_near(kit.measure(_ => 0.8).reflectance, 8000, 50) == 256
+}
+
+test "a tile that tilts, or has a blank frame, is refused, and any old reference is kept" {
+  var kit = if each(false, true) { ready_rig() } else { Rig.new() }
+  taken_at = kit.driver.white?.taken_at
+  if each(false, true) { kit.upsets[25] = :blank } else { kit.upsets[21] = :gray(0.8) }
+  expect kit.take_white() fails Refusal.unsteady_light
+  expect kit.is_dark() and kit.driver.white?.taken_at == taken_at
+}
+
+test "a root that moves during its second try is refused" {
+  var kit = ready_rig()
+  kit.upsets[18] = :gray(1.0)
+  expect kit.measure(_ => 1.3) fails Refusal.unsteady_root
+
+  steady = kit.measure(_ => 1.3)
+  expect steady.exposure == 8248us and count_near(steady.reflectance, 13_000, 100) == 256
+}
+
+test "a spot that moves is refused like any other, and the scan goes on" {
+  var kit = ready_rig()
+  kit.upsets[17 + 8] = :gray(0.0)
+  run = play(edit kit, [:gray(0.4), :ready, :gray(0.6), :ready, :gray(0.5), :ready])
+  expect run.refusals() == [none, :unsteady_root, none]
+  expect run.told() == [none, none, :unsteady_root, none] and run.lightings == 1
+  expect count_near(run.summary().mean, 4500, 50) == 256
+  expect count_near(run.summary().spread, 1000, 100) == 256
+}
