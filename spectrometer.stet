@@ -8,6 +8,7 @@ import ./driver/capture { Reading }
 import ./driver/curve
 import ./driver/darks { DarkTable }
 import ./driver/faults { has_faulted }
+import ./driver/levels
 import ./driver/lighting
 import ./driver/pixels
 import ./driver/reference
@@ -155,6 +156,10 @@ spec fn Driver.will_do(self, root: Reading, dark: Reading) -> Bool {
     and darks.distance(root, dark) <= white.harmless_drift(root.temperature)
 }
 
+spec fn Driver.held_still(self, root: Reading) -> Bool {
+  @white is some(white) and levels.agree(root.sources, white.map, @hardware.saturation)
+}
+
 // Measures the root on the window, at the white reference's exposure, or at half of it if the root
 // saturates there.
 pub fn Driver.measure(edit self) -> Curve fails Fault | Refusal uses Instrument {
@@ -275,6 +280,9 @@ pub fn Driver.measure(edit self) -> Curve fails Fault | Refusal uses Instrument 
     }
   }
 
+  // No curve comes from frames whose levels disagree.
+  claim before darks.subtract(root, _) { (old self).held_still(root) }
+
   // Whatever took the light away, darkness never passes for a root.
   claim if succeeds { not curve.is_mostly_dark(result.reflectance) }
 
@@ -386,6 +394,9 @@ pub fn Driver.scan(edit self) -> Scan fails Fault | Refusal uses Instrument, Ope
       and latest == used
       and after Scanner.read_root(_, _) returned _ { sticking.check returned _ }
   }
+
+  // No curve comes from frames whose levels disagree.
+  claim before curve.make(root, _, _, _, _) { (old self).held_still(root) }
 
   // Each curve is made as a single measurement's is, from its own spot's frames.
   claim before curve.make(_, _, white, _, hardware) {

@@ -5,6 +5,7 @@ import ./accumulator { steps_per_count }
 import ./capture { Reading }
 import ./dark_current
 import ./darks
+import ./levels
 import ./lighting
 import ./pixels { Pixel }
 import ./refusal { Refusal, WhiteNeed }
@@ -114,6 +115,12 @@ pub fn take_white(hardware: Hardware, settings: Settings, guess: Exposure) -> (W
   }
 
   claim if succeeds { result.1.is_clean(result.0.map, hardware.saturation) }
+
+  // No reference comes from lit frames whose levels disagree.
+  claim before darks.subtract(lit, _) {
+    last survey.map_hot_pixels returned found
+      and levels.agree(lit.sources, found.map, hardware.saturation)
+  }
 
   // A pixel that isn't hot filled 3/4 of the range, and one got 1/4 of it from the lamp.
   claim if succeeds {
