@@ -24,6 +24,9 @@ A root here is a single measurement or a spot of a scan.
     spot enters another's curve.
 11. A root that doesn't run out of spares is read once, at the reference's exposure.
 12. No root gets more than two tries, and no frame of a first try enters the curve of a second.
+13. No curve or reference comes from lit frames whose levels differ by over 1/64 of the range.
+14. A steady sample on a healthy sensor, at a steady temperature, loses no number and no lamp time to
+    the checks for movement and for stuck pixels.
 
 ## Other rules
 - A reference's age runs from before the tile's first frame to after the root's last. Exactly the
@@ -39,6 +42,9 @@ A root here is a single measurement or a spot of a scan.
   readings get no second try.
 - `white_need` doesn't allow time for a second try. A root whose reference goes stale during one is
   refused for that, unless it's saturated again.
+- A root that moves while its reference goes stale is refused for the reference.
+- Levels are judged once all of an average's frames are in. So a root that moves, and also runs out of
+  spares, still gets its second try.
 - A second try's dark reading has the halved exposure, and takes a place in the table like any other.
 - Stuck pixels are looked for once in each lighting, at the reference's exposure.
 - Pixels are mapped afresh at each white reference, and only then. Until the next, one that sticks at

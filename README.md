@@ -45,6 +45,9 @@ once, with the lamp still on, at half the reference's exposure. Its curve is on 
 its `exposure` is the one that it was read at. The root is refused as `saturated` if that try runs out
 too, as it does at 250% of the tile, or if half is under the `Hardware`'s shortest exposure.
 
+A root is refused as `unsteady_root` if it moved, or a frame was blank. Hold it still and try again.
+See "Samples that move".
+
 A root is refused as `root_too_dark` if more than half of its numbers would be under 200, which is 2%
 of the tile. Check the lamp, and that a root covers the window. **Take a new white reference after
 changing the lamp,** since the driver keeps the old one and can't tell that the lamp is another.
@@ -160,6 +163,25 @@ reading whenever reusing the nearest could cost over a quarter of a point, even 
 the lamp off. **We assume that dark current rises with temperature and doubles no faster than every
 7 °C,** and that the rest of a pixel's dark level is steady.
 
+## Samples that move
+A frame's *level* is the mean count of the pixels that are tested for saturation. **An average is
+refused if its highest and lowest levels differ by over 1/64 of the range.** A tile is then refused as
+`unsteady_light`, and the old reference is kept. A root or a spot is refused as `unsteady_root`, which
+earns no second try. Leftover and saturated frames don't count, and of two tries, only the second is
+judged.
+
+The rule misses:
+- a smaller change, which on the default simulator is up to about 3% of the tile's light. A sample of
+  80% that drops to 78% halfway reads 79%. More gets through where dark current takes up the range.
+- a change that leaves the level alone, such as a slide to a patch of another color, or that's only in
+  a few pixels.
+- a move that's over before the average's first frame, as during the warmup or a first try.
+- a blank frame in a dark reading, since those aren't judged. It affects each root that uses that
+  reading, and the reference's affects them all.
+
+Nor can it tell why the level changed. A flickering lamp is refused in the same way, and so is a sensor
+that warms by 0.05 °C a frame at 53 °C and a `brightness` of 0.05.
+
 ## Pixels that stick after a reference
 After each root, or each lighting of a scan, the driver reads two frames in the dark and takes each
 pixel's lower count. It compares that with the root's dark reading, and that reading with the
@@ -198,8 +220,9 @@ readings" are about single measurements, and scans have a list of their own. The
 - A frame enters an average only if no pixel that's mapped as working is saturated in it.
 - Every frame in an average has that average's exposure. The first one after the exposure is set
   never enters it.
-- An average is of exactly `frames` frames, rounded to the nearest 256th of a count. It's refused
-  only when more than `spare_frames` were saturated.
+- An average is of exactly `frames` frames, rounded to the nearest 256th of a count. It's given up
+  on only when more than `spare_frames` were saturated.
+- No curve or reference comes from lit frames whose levels differ by over 1/64 of the range.
 
 **Tries**
 - A root is first read at the reference's exposure, and only once unless that runs out of spares.
@@ -219,7 +242,8 @@ readings" are about single measurements, and scans have a list of their own. The
   before the lamp was lit and after the root's last frame.
 - Every curve is checked before it's given: it has numbers, and at most half of them are under 200.
 - A root is refused only if its curve fails that check, it needs a fresh reference, its last try ran
-  out of spare frames, or a new dark reading ran out of them or was too far off in temperature.
+  out of spare frames or had levels over 1/64 of the range apart, or a new dark reading ran out of
+  spares or was too far off in temperature.
 - `white_need` returns none exactly if the reference is fresh and will last through the warmup and
   `frames` exposures, and only then is the lamp lit. A root takes longer than that, above all with a
   second try, so it can still be refused as too old.

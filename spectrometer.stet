@@ -167,14 +167,15 @@ pub fn Driver.measure(edit self) -> Curve fails Fault | Refusal uses Instrument 
   claim (fails Fault) == has_faulted()
   claim before Instrument.set_exposure(exposure) { capture.is_allowed(exposure, old @hardware) }
 
-  // A root is only refused for its reference, for saturation, or for want of a dark reading, of
-  // light or of pixels.
+  // A root is only refused for its reference, for saturation, for frames that disagree, or for want
+  // of a dark reading, of light or of pixels.
   claim if fails Refusal(_) {
     last Driver.white_need returned some(_)
       or (tries.read_root returned _
         and darks.take_for never called
         and not (old self).white_is_fresh())
       or tries.read_root failed :saturated
+      or (last tries.read_root returned root and not (old self).held_still(root))
       or darks.take_for failed :saturated
       or darks.take_for failed :unsteady_temperature
       or (last curve.reflectance returned points and curve.is_mostly_dark(points))
@@ -301,11 +302,7 @@ pub fn Driver.measure(edit self) -> Curve fails Fault | Refusal uses Instrument 
 
   white = @white else panic("`white_need` reports a missing reference")
   lit = lighting.lit(@hardware.warmup, () => tries.read_root(white, @hardware, @settings))
-
-  // The frames may have taken longer than planned, and the lamp may have warmed the sensor.
-  if white.staleness(@settings, lit.ended, lit.temperature) is some(need) {
-    fail Refusal.needs_white(need)
-  }
+  reference.check_root(lit, white, @settings)
 
   harmless = white.harmless_drift(lit.temperature)
   at = @dark_table.choose(lit, harmless, @hardware, @settings, white.map)

@@ -3,6 +3,7 @@
 import ../instrument { Exposure, Fault, Hardware, Instrument, Temperature }
 import ./accumulator { Accumulator, Sources }
 import ./faults { has_faulted }
+import ./levels { Span }
 import ./pixels { Pixel }
 import ./refusal { Refusal }
 import ./settings { Settings }
@@ -14,6 +15,7 @@ pub data Reading {
   temperature: Temperature,  // Just after the last frame.
   started: Duration,
   ended: Duration,
+  is_steady: Bool,  // Whether its frames' levels agree, which only matters if they were lit.
   sources: Sources = proof_only([]),
 }
 
@@ -109,6 +111,9 @@ pub fn average(
   }
 
   claim if succeeds { result.is_clean(map, hardware.saturation) }
+  claim if succeeds {
+    result.is_steady == levels.agree(result.sources, map, hardware.saturation)
+  }
 
   // Each frame after the leftover is offered once, and the result is the mean of those accepted.
   claim before Accumulator.offer(_, _, _, _) {
@@ -127,15 +132,18 @@ pub fn average(
 
   started = Instrument.now()
   var frame = List.filled(hardware.pixels, u16(0))
-  var total = Accumulator.new(hardware.pixels), skipped = 0
+  var total = Accumulator.new(hardware.pixels), span = Span.empty(), skipped = 0
   begin(exposure, edit frame)
   while total.frames < settings.frames {
     invariant Instrument.read_frame.calls.size == 1 + total.frames + skipped
     invariant skipped <= settings.spare_frames
     invariant accumulator.none_saturated(total.sources, map, hardware.saturation)
+    invariant span.is_of(total.sources, map)
 
     Instrument.read_frame(edit frame)
-    if not total.offer(frame, map, hardware.saturation) {
+    if total.offer(frame, map, hardware.saturation) {
+      span.add(frame, map)
+    } else {
       if skipped == settings.spare_frames { fail Refusal.saturated }
       skipped += 1
     }
@@ -143,5 +151,14 @@ pub fn average(
 
   temperature = Instrument.temperature()
   ended = Instrument.now()
-  Reading { mean: total.mean(), exposure, temperature, started, ended, sources: total.sources }
+  is_steady = span.is_steady(map, hardware.saturation)
+  Reading {
+    mean: total.mean(),
+    exposure,
+    temperature,
+    started,
+    ended,
+    is_steady,
+    sources: total.sources,
+  }
 }

@@ -2,7 +2,7 @@ import ../instrument { Exposure, Instrument, Shutter, Temperature }
 import ../simulator { Simulator, hardware }
 
 fn reading(temperature: Temperature, exposure: Exposure = 5ms) -> Reading {
-  Reading { mean: [], exposure, temperature, started: 0s, ended: 0s }
+  Reading { mean: [], exposure, temperature, started: 0s, ended: 0s, is_steady: true }
 }
 
 fn found(temperature: Temperature, exposure: Exposure) -> Size? {

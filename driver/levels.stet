@@ -17,3 +17,40 @@ pub spec fn agree(frames: [List<u16>], map: [Pixel], saturation: Int) -> Bool {
     }
   }
 }
+
+// The lowest and highest totals of some frames. A total stands for a level, and needs no rounding.
+pub type Span { lowest: Int, highest: Int }
+
+pub spec fn Span.is_of(self, frames: [List<u16>], map: [Pixel]) -> Bool {
+  (every frame in frames { @lowest <= working_total(frame, map) <= @highest })
+    and if frames.is_empty() {
+      self == Span.empty()
+    } else {
+      (any frame in frames { working_total(frame, map) == @lowest })
+        and (any frame in frames { working_total(frame, map) == @highest })
+    }
+}
+
+pub fn Span.empty() -> Span { Span { lowest: Int.max_value(), highest: 0 } }
+
+pub fn Span.add(edit self, frame: [u16], map: [Pixel]) {
+  total = add_up(frame, map)
+  @lowest = min(@lowest, total)
+  @highest = max(@highest, total)
+}
+
+pub fn Span.is_steady(self, map: [Pixel], saturation: u16) -> Bool {
+  64 * (@highest - @lowest) <= Int(saturation) * map.count(pixel => pixel is :working)
+}
+
+simd fn add_up(frame: [u16], map: [Pixel]) -> Int {
+  require frame.size == map.size
+  claim result >= 0 and result == working_total(frame, map)
+
+  var total = 0
+  for i, count in frame {
+    total += if map[i] is :working { count } else { 0 }
+  }
+
+  total
+}

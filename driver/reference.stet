@@ -63,6 +63,17 @@ pub fn need_now(white: White, hardware: Hardware, settings: Settings) -> WhiteNe
   white.need(hardware, settings, Instrument.now(), temperature)
 }
 
+// Refuses a root whose frames can't make a curve with this reference.
+pub fn check_root(root: Reading, white: White, settings: Settings) {
+  // The frames may have taken longer than planned, and the lamp may have warmed the sensor. This
+  // comes first, since holding the root still wouldn't cure it.
+  if white.staleness(settings, root.ended, root.temperature) is some(need) {
+    fail Refusal.needs_white(need)
+  }
+
+  if not root.is_steady { fail Refusal.unsteady_root }
+}
+
 // How near a dark reading has to be to a root at this temperature, to leave its curve accurate.
 pub fn White.harmless_drift(self, temperature: Temperature) -> Drift {
   dark_current.harmless_drift(@dark_share, Int(temperature) - @temperature)
@@ -151,6 +162,8 @@ pub fn take_white(hardware: Hardware, settings: Settings, guess: Exposure) -> (W
 
     capture.average(hardware, settings, map, exposure)
   })
+
+  if not lit.is_steady { fail Refusal.unsteady_light }
 
   // The search saw at least 80% of the range, so the tile has slipped since then.
   if not reaches(lit.mean, map, full_range(hardware) * 3 / 4) { fail Refusal.unsteady_light }

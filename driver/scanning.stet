@@ -7,6 +7,7 @@ import ./capture { Reading }
 import ./curve
 import ./darks { DarkTable }
 import ./faults { has_faulted }
+import ./levels
 import ./lighting
 import ./reference { White }
 import ./refusal { Refusal }
@@ -49,7 +50,9 @@ spec fn Scanner.is_dark_for(self, root: Reading, dark: Reading, table: DarkTable
 
 spec fn Scanner.is_paired_right(self, position: Int, attempt: Attempt, table: DarkTable) -> Bool {
   if attempt is :paired(pair) {
-    is_root_of(position, pair.root) and @is_dark_for(pair.root, pair.dark, table)
+    is_root_of(position, pair.root)
+      and levels.agree(pair.root.sources, @white.map, @hardware.saturation)
+      and @is_dark_for(pair.root, pair.dark, table)
   }
 }
 
@@ -193,16 +196,17 @@ fn Scanner.read_root(self, _position: ProofOnly<Int>) -> Reading {
     tries.is_root(result) and reference.is_fresh(@white, @settings)
   }
 
+  claim if succeeds {
+    levels.agree(result.sources, @white.map, @hardware.saturation)
+  }
+
   claim fails Fault or Instrument.read_frame returned _
   claim never uses Operator.ask
   claim tries.read_root.calls.size <= 1
   claim never uses capture.average except [tries.read_root]
 
   root = tries.read_root(@white, @hardware, @settings)
-  if @white.staleness(@settings, root.ended, root.temperature) is some(need) {
-    fail Refusal.needs_white(need)
-  }
-
+  reference.check_root(root, @white, @settings)
   root
 }
 

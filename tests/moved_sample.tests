@@ -2,7 +2,7 @@
 
 import spectrometer { Refusal }
 import ./script { count_near, play }
-import ./rig { Rig, ready_rig }
+import ./rig { Rig, gaps, ready_rig }
 
 test "a root that's lifted during its frames is refused" {
   var kit = ready_rig()
@@ -53,4 +53,45 @@ test "a spot that moves is refused like any other, and the scan goes on" {
   expect run.told() == [none, none, :unsteady_root, none] and run.lightings == 1
   expect count_near(run.summary().mean, 4500, 50) == 256
   expect count_near(run.summary().spread, 1000, 100) == 256
+}
+
+test "a blank frame is refused just if it's in the last try's average" {
+  // At 26 °C, the root takes a dark reading of its own.
+  var start = ready_rig()
+  start.bench.sensor_temperature = 26_000
+  (share, first_judged) = each((0.8, 2), (1.3, 12))
+  for frame in 1..=50 {
+    var kit = copy start
+    kit.upsets[frame] = :blank
+    if first_judged <= frame < first_judged + 16 {
+      expect kit.measure(_ => share) fails Refusal.unsteady_root
+    } else if frame - first_judged is 34 | 35 {
+      // In the check for stuck pixels, it makes them all look stuck at zero.
+      expect kit.measure(_ => share) fails Refusal.no_usable_pixels
+    } else {
+      expect kit.measure(_ => share) succeeds
+    }
+  }
+}
+
+test "or in the tile's" {
+  var kit = Rig.new()
+  frame = each(1..=48)
+  kit.upsets[frame] = :blank
+  if 16 <= frame <= 31 {
+    expect kit.take_white() fails Refusal.unsteady_light
+  } else {
+    kit.take_white()
+    expect gaps(kit.measure_root()).is_empty()
+  }
+}
+
+test "a root that moves while its reference goes stale is refused for the reference" {
+  var kit = ready_rig()
+  kit.upsets = Map.of_pairs([(8, :gray(0.0)), (9, :move_to(28_000))])
+  if each(false, true) {
+    expect play(edit kit, [:ready, :ready]).refusals() == [:needs_white(:temperature_changed)]
+  } else {
+    expect kit.measure_root() fails Refusal.needs_white(:temperature_changed)
+  }
 }

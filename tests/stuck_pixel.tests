@@ -1,8 +1,8 @@
 // A pixel that sticks after the white reference, and so isn't in its map.
 
-import spectrometer { Refusal, Settings }
-import spectrometer/instrument { Exposure, Hardware, Instrument }
-import spectrometer/simulator
+import spectrometer { Drift, Refusal, Settings }
+import spectrometer/instrument { Exposure, Hardware, Instrument, Lamp, Temperature }
+import spectrometer/simulator { Bench }
 import ./rig { Rig, gaps }
 
 test "a pixel that sticks has no number from the first root on, and costs no lamp time" {
@@ -114,15 +114,53 @@ test "a healthy pixel keeps its number, however far the settings let the tempera
   }
 }
 
-test "and however fast they let it change, where dark current is at its highest" {
-  (per_frame, max_dark_drift) = each((14, 250), (50, 1000))
+fn hot_and_dim(max_dark_drift: Drift) -> Rig {
   var kit = Rig.new(Settings { max_dark_drift, max_white_drift: 5000 })
   kit.bench.brightness = 0.05
   kit.bench.sensor_temperature = 53_000
+  kit
+}
+
+test "and however fast they let it change, where dark current is at its highest" {
+  (per_frame, max_dark_drift) = each((14, 250), (25, 1000))
+  var kit = hot_and_dim(max_dark_drift)
   kit.bench.warming_per_frame = i32(per_frame * each(1, -1))
   kit.take_white()
   curve = if each(false, true) { kit.measure(_ => 1.8) } else { kit.measure_root() }
   expect gaps(curve).is_empty()
+}
+
+// Moves the temperature at each frame that's read with the lamp off.
+type DarkWarming { per_frame: Temperature, lamp: Lamp = :off }
+
+DarkWarming is Instrument {
+  forward set_shutter, set_exposure, temperature, now, pause
+
+  fn set_lamp(edit self, lamp: Lamp) {
+    Instrument.set_lamp(lamp)
+    @lamp = lamp
+  }
+
+  fn read_frame(self, edit frame: [u16]) {
+    if @lamp is :off { Bench.set_temperature(Instrument.temperature() + @per_frame) }
+    Instrument.read_frame(edit frame)
+  }
+}
+
+test "a change that's too fast for lit frames to agree still costs no pixel in the dark" {
+  per_frame = each(i32(50), -50)
+  var throughout = hot_and_dim(1000), kit = hot_and_dim(1000)
+  throughout.bench.warming_per_frame = per_frame
+  expect throughout.take_white() fails Refusal.unsteady_light
+
+  share = each(0.5, 1.8)
+  with Instrument, Bench = edit kit.bench {
+    with Instrument = (DarkWarming { per_frame }) {
+      kit.driver.take_white()
+      simulator.place(_ => share)
+      expect gaps(kit.driver.measure()).is_empty()
+    }
+  }
 }
 
 // Puts a spike in one frame.
