@@ -1,6 +1,9 @@
 // A pixel that sticks for good partway through a call, and so spoils the levels that it's judged
 // by.
 
+import spectrometer { Curve, Refusal, Settings }
+import spectrometer/instrument { Hardware }
+import spectrometer/simulator
 import ./script { play }
 import ./rig { Rig, gaps, ready_rig }
 
@@ -26,4 +29,70 @@ test "nor has one that sticks after any frame of a root that takes a dark readin
   _ = kit.measure_root()
   curve = kit.measure_root()
   expect gaps(curve) == [25] and kit.worst_error(curve) < 50.0
+}
+
+type Call = white | root | glossy_root | scan
+
+// Returns the curves that it made.
+fn make_call(edit kit: Rig, call: Call) -> List<Curve> {
+  match call {
+    :white => {
+      kit.take_white()
+      []
+    }
+    :root => [kit.measure_root()]
+    :glossy_root => [kit.measure(_ => 1.8)]
+    :scan => play(edit kit, [:ready, :gray(1.8), :ready]).curves()
+  }
+}
+
+table Lamp | brightness: F64 {
+  dim      | 0.05
+  usual    | 1.0
+  bright   | 300.0
+}
+
+type Degrees = Int where 10 <= it <= 53
+type Warmer = Int where -2000 <= it <= 2000
+type Position = Int where 0 <= it < 20
+type Beyond = Int where 1 <= it <= 15_000
+
+test "wherever a pixel sticks in any call, it alone lacks a number in the next" (
+  call: Call,
+  lamp: Lamp,
+  degrees: Degrees,
+  warmer: Warmer,
+  pixel: Position,
+  beyond: Beyond,
+  is_low: Bool,
+) {
+  settings = Settings { frames: 4, spare_frames: 1 }
+  var start = Rig.new(settings, Hardware { ..simulator.hardware, pixels: 20 })
+  start.bench.noise = 0.0
+  start.bench.brightness = lamp.brightness
+  start.bench.sensor_temperature = i32(1000 * degrees)
+  start.take_white()
+  white = start.driver.white else panic("there's a white reference")
+
+  // README.md says that a pixel may be missed if it sticks this near its healthy dark level.
+  healthy = Int(white.dark[pixel]) / 256
+  away = 65_000 / 64 + healthy / 3 + beyond
+  level = u16(if is_low { max(healthy - away, 0) } else { healthy + away })
+
+  later = i32(1000 * degrees + warmer)
+  if call is not :white { start.bench.sensor_temperature = later }
+  var frame = 0
+  loop {
+    frame += 1
+    var kit = copy start
+    kit.upsets[frame] = :stick(pixel, level)
+    _ = make_call(edit kit, call) catch Refusal(_) { [] }
+    if kit.bench.defects.is_empty() { break }  // The call has fewer frames.
+
+    kit.bench.sensor_temperature = later
+    for next in [Call.root, :glossy_root, :scan] {
+      curves = make_call(edit kit, next)
+      expect curves.count(curve => gaps(curve) == [pixel]) == if next is :scan { 2 } else { 1 }
+    }
+  }
 }
