@@ -182,23 +182,32 @@ The rule misses:
 Nor can it tell why the level changed. A flickering lamp is refused in the same way, and so is a sensor
 that warms by 0.05 °C a frame at 53 °C and a `brightness` of 0.05.
 
-## Pixels that stick after a reference
-After each root, or each lighting of a scan, the driver reads two frames in the dark and takes each
-pixel's lower count. It compares that with the root's dark reading, and that reading with the
-reference's. **A pixel has no number if either differs by over 1/64 of the range more than
-temperature can explain.**
+## Pixels that stick
+**A pixel that sticks for good has no number in any later call,** even if it stuck partway through a
+reference or a dark reading. The exceptions are listed below.
 
-Those two frames are always at the reference's exposure. So after a second try, they're compared with
-the reference's dark reading, and the root's dark reading with the reference's scaled to half the
-exposure. **We assume that dark current is proportional to the exposure.**
+After each root, or each lighting of a scan, the driver reads two frames in the dark, at the
+reference's exposure, and takes each pixel's lower count. It compares that with the root's dark
+reading, with the reference's, and with the pixel's healthy level. It also compares the two readings.
+**A pixel has no number if any of those differ by over 1/64 of the range more than temperature can
+explain.** A second try's dark reading is only compared with the reference's, scaled to half the
+exposure.
 
-- A pixel that sticks near its own dark level may be missed, and give wrong numbers until the next
-  reference. With the default settings, that's within 1/64 of the range plus a third of that level,
-  or about 1,500 counts on the default simulator. A greater `max_white_drift` or `max_dark_drift`
-  can widen it. So can a temperature that moves over 2 °C between a spot and the end of its lighting.
-  For a second try, it's the level at either exposure, and the 2 °C count from the reference.
-- So may one that only turns weak or leaky, or that's stuck for just part of a call. In a scan, that
-  includes one that's stuck for a whole spot, and recovers before the lamp goes out.
+The healthy level is worked out from the long and the short dark frames that a reference begins with.
+**We assume that dark current is proportional to the exposure.** If the tile's exposure is longer than
+both, as in heat and dim light, that level is less sure, and is given more room.
+
+- A pixel that sticks near the dark level that it had while healthy may be missed, and give wrong
+  numbers until the next reference. With the default settings, that's within 1/64 of the range plus a
+  third of that level, give or take its noise, or about 1,500 counts on the default simulator. A
+  greater `max_white_drift` or `max_dark_drift` can widen it. So can a temperature that moves over 2 °C
+  between a spot and the end of its lighting. For a second try, it's the level at either exposure. For
+  that, and for a pixel that stuck during a call, the 2 °C count from the reference.
+- It can also be wider for a pixel that sticks during the reference, if those first dark frames were
+  poor. That takes a spike, a blank frame or a move in temperature among them, or so much dark current
+  that the long exposure is under twice the shortest.
+- A pixel may be missed if it only turns weak or leaky, or in a call that it's stuck for just part of.
+  In a scan, that includes one that's stuck for a whole spot, and recovers before the lamp goes out.
 - A spike that moves a whole dark reading that far is taken for a pixel that stuck and recovered.
 - A pixel that sticks at saturation stops measurements until the next reference.
 
@@ -310,8 +319,8 @@ refused without good reason, is only tested.
 These are tested on the simulator, and nothing has been tried on real hardware.
 - A curve is as accurate as "How accurate it is" says.
 - Pixels are mapped as faulty by the rules in NOTES.md.
-- A pixel that sticks after a reference has no number, within the limits above, and a healthy one
-  keeps its number.
+- A pixel that sticks during or after a reference has no number, within the limits above, and a
+  healthy one keeps its number.
 - The search settles and a good tile isn't refused, even with glints or a stuck pixel.
 - How much lamp time a call takes, and that spots at a steady temperature share one warmup, unless one
   needs a dark reading for its second try.

@@ -58,13 +58,18 @@ pub fn single(exposure: Exposure, edit frame: [u16]) {
   Instrument.read_frame(edit frame)
 }
 
-// Reads another frame and returns each pixel's lower count of the two, so that one cosmic ray
-// doesn't condemn a pixel.
-pub fn lower_with_next(first: [u16]) -> List<u16> {
-  var lowest = List.filled(first.size, u16(0))
-  Instrument.read_frame(edit lowest)
-  for i, count in first { lowest[i] = min(lowest[i], count) }
-  lowest
+pub data TwoFrames { exposure: Exposure, first: List<u16>, second: List<u16> }
+
+// Reads another frame, to go with one that was just read at this exposure.
+pub fn with_next(exposure: Exposure, take first: List<u16>) -> TwoFrames {
+  var second = List.filled(first.size, u16(0))
+  Instrument.read_frame(edit second)
+  TwoFrames { exposure, first, second }
+}
+
+// Returns each pixel's lower count of the two, so that one cosmic ray doesn't condemn a pixel.
+pub fn TwoFrames.lower(self) -> List<u16> {
+  List.filled_by(@first.size, i => min(@first[i], @second[i]))
 }
 
 // Averages `settings.frames` frames, reading another in place of each one that's saturated.

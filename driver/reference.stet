@@ -2,6 +2,7 @@
 
 import ../instrument { Exposure, Fault, Hardware, Instrument, Temperature }
 import ./accumulator { steps_per_count }
+import ./baseline { Baseline }
 import ./capture { Reading }
 import ./dark_current
 import ./darks
@@ -17,7 +18,8 @@ pub type White {
   pub readonly light: List<i32>,  // Each pixel's mean less its dark level, in 256ths of a count.
   pub readonly dark: List<i32>,   // The dark level that was taken out.
   offsets: List<u16>,             // The counts in the dark at the shortest exposure.
-  pub readonly dark_share: Int,   // Dark current over light, at worst, in ten-thousandths.
+  internal baseline: Baseline,
+  pub readonly dark_share: Int,  // Dark current over light, at worst, in ten-thousandths.
   pub readonly map: List<Pixel>,
   pub readonly exposure: Exposure,
   pub readonly temperature: Temperature,
@@ -26,6 +28,7 @@ pub type White {
   where light.size == map.size
     and dark.size == map.size
     and offsets.size == map.size
+    and baseline.levels.size == map.size
     and dark_share > 0
 
 pub fn White.staleness(
@@ -175,11 +178,13 @@ pub fn take_white(hardware: Hardware, settings: Settings, guess: Exposure) -> (W
   if not reaches(light, map, full_range(hardware) / 4) { fail Refusal.too_dim }
 
   pixels.mark_dead(edit map, light, usable_light(hardware))
+  offsets = surveyed.short.lower()
   white = White {
     light,
     dark: dark.mean,
-    offsets: surveyed.offsets,
-    dark_share: dark_share(dark, surveyed.offsets, light, map, hardware),
+    offsets,
+    baseline: Baseline.new(surveyed, lit.exposure),
+    dark_share: dark_share(dark, offsets, light, map, hardware),
     map,
     exposure: lit.exposure,
     temperature: lit.temperature,

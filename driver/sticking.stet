@@ -1,7 +1,8 @@
-// Finds the pixels that have stuck since the white reference, by what they read in the dark.
+// Finds the pixels that have stuck during or since the reference, by what they read in the dark.
 
 import ../instrument { Fault, Hardware, Instrument, Temperature }
 import ./accumulator { steps_per_count }
+import ./baseline { Estimate }
 import ./capture { Reading }
 import ./dark_current { growth, no_growth }
 import ./faults { has_faulted }
@@ -17,11 +18,21 @@ fn Leeway.new(earlier: Temperature, later: Temperature, max_drift: Drift) -> Lee
   Leeway { rise: growth(max(warming, 0) + max_drift), fall: growth(max(-warming, 0) + max_drift) }
 }
 
+fn margin_for(saturation: u16) -> Int { Int(saturation) * steps_per_count / 64 }
+
 // Whether a dark level has moved over 1/64 of the range further than temperature can explain.
 fn has_jumped(earlier: i32, later: i32, leeway: Leeway, saturation: u16) -> Bool {
-  margin = Int(saturation) * steps_per_count / 64
+  margin = margin_for(saturation)
   (later - margin) * no_growth > earlier * leeway.rise
     or (earlier - margin) * no_growth > later * leeway.fall
+}
+
+// The doubt isn't added to the leeway, as the two together would pass README.md's limit on what's
+// missed.
+fn has_left(healthy: Estimate, level: i32, leeway: Leeway, saturation: u16) -> Bool {
+  nearest = level.clamp(healthy.lowest, healthy.highest)
+  has_jumped(nearest, level, leeway, saturation)
+    and (level - nearest).abs() > margin_for(saturation) + healthy.doubt
 }
 
 // What each pixel read in the dark just now.
@@ -36,11 +47,11 @@ pub fn check(white: White, hardware: Hardware) -> Check {
   claim never uses Instrument.set_shutter
 
   // The frames that are judged have the reference's exposure, so neither is a leftover.
-  claim before capture.lower_with_next(_) { capture.is_exposed_for(white.exposure) }
+  claim before capture.with_next(_, _) { capture.is_exposed_for(white.exposure) }
 
   var frame = List.filled(hardware.pixels, u16(0))
   capture.single(white.exposure, edit frame)
-  counts = capture.lower_with_next(frame)
+  counts = capture.with_next(white.exposure, frame).lower()
   Check { counts, temperature: Instrument.temperature() }
 }
 
@@ -56,17 +67,26 @@ pub fn find(
   require latest.counts.size == hardware.pixels
 
   // Levels are only compared at the same exposure. So if this reading's is shorter, the reference's
-  // dark level is scaled down to judge it, and stands in for it to judge the check.
+  // dark level is scaled down to judge it, and it doesn't judge the check.
   is_shorter = dark.exposure < white.exposure
   before_dark = if is_shorter { white.dark_at(dark.exposure, hardware) } else { white.dark }
-  before_check = if is_shorter { white.dark } else { dark.mean }
-  temperature_before_check = if is_shorter { white.temperature } else { dark.temperature }
 
-  until_dark = Leeway.new(white.temperature, dark.temperature, settings.max_dark_drift)
-  until_check = Leeway.new(temperature_before_check, latest.temperature, settings.max_dark_drift)
+  // A reading that a pixel stuck during splits its jump into two that could each pass. So the check
+  // is compared with every earlier level, and not just the latest.
+  drift = settings.max_dark_drift
+  until_dark = Leeway.new(white.temperature, dark.temperature, drift)
+  since_dark = Leeway.new(dark.temperature, latest.temperature, drift)
+  since_white = Leeway.new(white.temperature, latest.temperature, drift)
+  since_survey = Leeway {
+    rise: Leeway.new(white.baseline.coolest, latest.temperature, drift).rise,
+    fall: Leeway.new(white.baseline.warmest, latest.temperature, drift).fall,
+  }
+
   List.filled_by(hardware.pixels, i => {
     level = i32(latest.counts[i]) * steps_per_count
     has_jumped(before_dark[i], dark.mean[i], until_dark, hardware.saturation)
-      or has_jumped(before_check[i], level, until_check, hardware.saturation)
+      or (not is_shorter and has_jumped(dark.mean[i], level, since_dark, hardware.saturation))
+      or has_jumped(white.dark[i], level, since_white, hardware.saturation)
+      or has_left(white.baseline.levels[i], level, since_survey, hardware.saturation)
   })
 }

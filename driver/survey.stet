@@ -1,8 +1,8 @@
 // Finds the hot pixels, with the lamp off. This has to come before the search for an exposure,
 // which a pixel that's stuck high would defeat.
 
-import ../instrument { Exposure, Fault, Hardware, Instrument }
-import ./capture
+import ../instrument { Exposure, Fault, Hardware, Instrument, Temperature }
+import ./capture { TwoFrames }
 import ./faults { has_faulted }
 import ./lighting
 import ./pixels { Pixel }
@@ -10,7 +10,10 @@ import ./refusal { Refusal }
 
 pub data Survey {
   map: List<Pixel>,
-  offsets: List<u16>,  // What each pixel reads in the dark at the shortest exposure.
+  long: TwoFrames,
+  short: TwoFrames,      // At the shortest exposure.
+  coolest: Temperature,  // Of the thermometer's readings before and after the frames.
+  warmest: Temperature,
 }
 
 // Leaks show best in a long exposure, so this uses the longest that leaves them room to stand out.
@@ -21,6 +24,7 @@ pub fn map_hot_pixels(hardware: Hardware) -> Survey {
   claim before Instrument.read_frame(_) { lighting.is_dark() }
 
   lighting.darken()
+  at_start = Instrument.temperature()
   var frame = List.filled(hardware.pixels, u16(0)), exposure = hardware.longest_exposure
   loop {
     capture.single(exposure, edit frame)
@@ -29,14 +33,16 @@ pub fn map_hot_pixels(hardware: Hardware) -> Survey {
     exposure = max(exposure / 4, hardware.shortest_exposure)
   }
 
-  var map = pixels.map_hot(capture.lower_with_next(frame), hardware.saturation)
+  long = capture.with_next(exposure, frame)
+  var map = pixels.map_hot(long.lower(), hardware.saturation)
 
   // This comes last, so that the long leftover frame costs no lamp time.
   capture.single(hardware.shortest_exposure, edit frame)
-  offsets = capture.lower_with_next(frame)
-  for i, pixel in pixels.map_hot(offsets, hardware.saturation) {
+  short = capture.with_next(hardware.shortest_exposure, frame)
+  for i, pixel in pixels.map_hot(short.lower(), hardware.saturation) {
     if pixel is :hot { map[i] = :hot }
   }
 
-  Survey { map, offsets }
+  at_end = Instrument.temperature()
+  Survey { map, long, short, coolest: min(at_start, at_end), warmest: max(at_start, at_end) }
 }

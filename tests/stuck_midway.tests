@@ -4,6 +4,7 @@
 import spectrometer { Curve, Refusal, Settings }
 import spectrometer/instrument { Hardware }
 import spectrometer/simulator
+import ./meddler { Upset }
 import ./script { play }
 import ./rig { Rig, gaps, ready_rig }
 
@@ -54,7 +55,7 @@ table Lamp | brightness: F64 {
 
 type Degrees = Int where 10 <= it <= 53
 type Warmer = Int where -2000 <= it <= 2000
-type Position = Int where 0 <= it < 20
+type Position = Int where 0 <= it < 40
 type Beyond = Int where 1 <= it <= 15_000
 
 test "wherever a pixel sticks in any call, it alone lacks a number in the next" (
@@ -67,7 +68,7 @@ test "wherever a pixel sticks in any call, it alone lacks a number in the next" 
   is_low: Bool,
 ) {
   settings = Settings { frames: 4, spare_frames: 1 }
-  var start = Rig.new(settings, Hardware { ..simulator.hardware, pixels: 20 })
+  var start = Rig.new(settings, Hardware { ..simulator.hardware, pixels: 40 })
   start.bench.noise = 0.0
   start.bench.brightness = lamp.brightness
   start.bench.sensor_temperature = i32(1000 * degrees)
@@ -95,4 +96,28 @@ test "wherever a pixel sticks in any call, it alone lacks a number in the next" 
       expect curves.count(curve => gaps(curve) == [pixel]) == if next is :scan { 2 } else { 1 }
     }
   }
+}
+
+test "a spike, a blank frame or a jump in temperature in the survey costs no healthy pixel" {
+  var kit = Rig.new(hardware: Hardware { ..simulator.hardware, pixels: 40 })
+  (brightness, start, survey_frames) = each((1.0, i32(25_000), 6), (0.05, i32(53_000), 8))
+  kit.bench.brightness = brightness
+  kit.bench.sensor_temperature = start
+  kit.upsets[each(1..=survey_frames)] =
+    each(Upset.blank, :spike(5, 60_000), :move_to(start + 2000), :move_to(start - 2000))
+  kit.take_white()
+  expect gaps(kit.measure_root()).is_empty()
+}
+
+test "nor does a survey whose exposures are far shorter than the tile's, or much alike" {
+  shortest_exposure = each(20us, 80ms, 100ms, 124ms, 125ms)
+  (saturation, noise) = each((u16(65_000), 0.0003), (u16(65_000), 0.002), (u16(255), 0.0003))
+  hardware = Hardware { ..simulator.hardware, pixels: 40, saturation, shortest_exposure }
+  var kit = Rig.new(Settings { max_dark_drift: each(0, 250) }, hardware)
+  kit.bench.noise = noise
+  kit.bench.brightness = each(0.025, 0.05)
+  kit.bench.sensor_temperature = each(44_000, 50_000, 55_000)
+  kit.take_white()
+  kit.bench.sensor_temperature += each(0, 2000, -2000)
+  expect gaps(kit.measure_root()).is_empty()
 }
