@@ -14,6 +14,7 @@ pub type Refusal =
   | white_cannot_last
   | no_usable_pixels
   | unsteady_root
+  | no_suitable_exposure
 
 Refusal is Shown {
   fn text(self) -> LogLine {
@@ -34,6 +35,7 @@ Refusal is Shown {
       :no_usable_pixels =>
         "no pixel gave a number: check the sensor, and take a new white reference"
       :unsteady_root => "the root didn't read steadily: hold it still and try again"
+      :no_suitable_exposure => "no exposure suits this light, so dim the lamp"
     }
   }
 }
