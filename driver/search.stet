@@ -46,6 +46,18 @@ fn probe(hardware: Hardware, map: [Pixel], exposure: Exposure, spares: Int) -> u
   pixels.peak(frame, map)
 }
 
+spec fn was_under(exposure: Duration, hardware: Hardware) -> Bool {
+  any probe(_, _, tried, _) returned peak {
+    tried == exposure and 100 * peak < 80 * hardware.saturation
+  }
+}
+
+spec fn was_over(exposure: Duration, hardware: Hardware) -> Bool {
+  any probe(_, _, tried, _) returned peak {
+    tried == exposure and 100 * peak > 92 * hardware.saturation
+  }
+}
+
 // Probes with single frames, starting from a guess. The lamp has to be lit.
 pub fn find_exposure(
   hardware: Hardware,
@@ -64,6 +76,15 @@ pub fn find_exposure(
       and last Instrument.read_frame(frame) returned _
       and frame.size == map.size
       and 80 * hardware.saturation <= 100 * pixels.peak(frame, map) <= 92 * hardware.saturation
+  }
+
+  // Each reason for a refusal is true of what the probes saw.
+  claim if fails Refusal(:too_dim) { was_under(hardware.longest_exposure, hardware) }
+  claim if fails Refusal(:too_bright) { was_over(hardware.shortest_exposure, hardware) }
+  claim if fails Refusal(:no_suitable_exposure) {
+    any probe(_, _, tried, _) returned _ {
+      was_under(tried, hardware) and was_over(tried + 1us, hardware)
+    }
   }
 
   var exposure = guess, saturated_probes = 0

@@ -61,3 +61,54 @@ test "the search gives up on light that keeps changing" {
     expect Instrument.set_exposure.calls.size == 32
   }
 }
+
+// One pixel in steady light, with a range of 1,000 counts.
+type Steady { offset: Int, per_microsecond: Int, exposure: Exposure = 1us }
+
+fn Steady.count_at(self, exposure: Duration) -> Int {
+  min(@offset + @per_microsecond * exposure.micros(), 1000)
+}
+
+Steady is Instrument {
+  forward set_lamp, set_shutter, temperature, now, pause
+
+  fn set_exposure(edit self, exposure: Exposure) { @exposure = exposure }
+
+  fn read_frame(self, edit frame: [u16]) { frame.fill(u16(@count_at(@exposure))) }
+}
+
+test "in steady light, the search agrees with trying every exposure" {
+  (shortest, longest) = each((1, 1), (1, 6), (1, 40), (2, 3), (5, 40))
+  sensor = Hardware {
+    ..hardware,
+    pixels: 1,
+    saturation: 1000,
+    shortest_exposure: shortest * 1us,
+    longest_exposure: longest * 1us,
+  }
+
+  (offset, guess) = (each(0, 20, 300), each(shortest, (shortest + longest) / 2, longest) * 1us)
+  for per_microsecond in 0..=1000 {
+    light = Steady { offset, per_microsecond }
+    counts = List.filled_by(longest - shortest + 1, i => light.count_at((shortest + i) * 1us))
+    expected: Refusal? = if counts.any(count => 800 <= count <= 920) {
+      none
+    } else if counts.all(count => count < 800) {
+      :too_dim
+    } else if counts.all(count => count > 920) {
+      :too_bright
+    } else {
+      :no_suitable_exposure
+    }
+
+    refusal: Refusal? = {
+      found = with Instrument = copy light { find_exposure(sensor, Settings {}, [:working], guess) }
+      expect 800 <= light.count_at(found) <= 920
+      none
+    } catch Refusal(reason) {
+      reason
+    }
+
+    expect refusal == expected
+  }
+}
