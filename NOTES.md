@@ -61,6 +61,8 @@ A root here is a single measurement or a spot of a scan.
   1/3 at the shortest exposure.
 - A tile is only too bright if it's over 92% at the shortest exposure. Up to `spare_frames` saturated
   frames are skipped there, as in an average.
+- No exposure suits a tile only once the exposures on both sides of the gap have each missed twice.
+  Saturated frames are skipped at the longer one, as at the shortest.
 - The dark reading nearest in temperature is used, with no interpolation. If none is within
   `max_dark_drift`, one is taken after the lamp goes out, and the measurement is refused if the
   temperature has moved too far by then.

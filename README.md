@@ -59,6 +59,9 @@ A reference is refused as `white_cannot_last` if `white_need`, asked at once, wo
 old. Use fewer `frames`, or allow a greater `max_white_age`. If a warmup and three averages (the tile,
 its dark reading and a root) already take too long, it's refused before the tile is averaged.
 
+A reference is refused as `no_suitable_exposure` if the tile fills under 80% of the range at one
+exposure, and over 92% at the next, a microsecond longer. Dim the lamp.
+
 Pass `Settings` to `Driver.new` to change these. Temperatures are in thousandths of a degree.
 
 | Setting | Default | Meaning |
@@ -262,6 +265,9 @@ readings" are about single measurements, and scans have a list of their own. The
   `frames` exposures. It doesn't average the tile if a warmup and three times `frames` exposures take
   longer than `max_white_age`. It gives `white_cannot_last` only for those two causes, or for a clock
   that has gone backward.
+- The search for an exposure gives `too_bright` only after a probe over 92% at the shortest exposure,
+  `too_dim` only after one under 80% at the longest, and `no_suitable_exposure` only after one under
+  80% and one over 92% at the next exposure. That the light was steady is only tested.
 - A `take_white` that fails changes nothing in the driver, and `measure` and `scan` never change the
   reference.
 
@@ -326,7 +332,7 @@ These are tested on the simulator, and nothing has been tried on real hardware.
   needs a dark reading for its second try.
 - A scan lists every spot that it reads, refuses a spot or drops a pixel only for good reason, and
   tells the caller of a refusal at the next question.
-- Which dark readings are kept, and the reason given for each refusal.
+- Which dark readings are kept, and the reason given for each refusal, except as said above.
 - If any one operation faults, the call ends with the lamp off and the shutter closed, even around a
   refusal. After such a fault in a good measurement or a scan, the next try works.
 

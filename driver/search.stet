@@ -19,17 +19,51 @@ fn nearly_fills(peak: u16, saturation: u16) -> Bool {
   lowest_percent * Int(saturation) <= 100 * Int(peak) <= highest_percent * Int(saturation)
 }
 
+fn is_under(peak: u16, saturation: u16) -> Bool {
+  100 * Int(peak) < lowest_percent * Int(saturation)
+}
+
 // This depends on the latest probe alone. A search that narrowed a bracket would never recover
-// from one glint.
+// from one glint. It moves by at least a microsecond, unless the data sheet allows no further.
 fn next_exposure(hardware: Hardware, exposure: Exposure, peak: u16) -> Exposure {
   wanted = if peak >= hardware.saturation {
     exposure / 8  // A saturated frame doesn't say how far over it is.
   } else {
     level = 100 * max(Int(peak), 1)
-    (exposure * (target_percent * Int(hardware.saturation)) + level / 2 * 1us) / level
+    nearest = (exposure * (target_percent * Int(hardware.saturation)) + level / 2 * 1us) / level
+
+    // Rounding up into saturation would only send the search back here.
+    min(nearest, exposure * (100 * (Int(hardware.saturation) - 1)) / level)
   }
 
-  wanted.clamp(hardware.shortest_exposure, hardware.longest_exposure)
+  moved = if is_under(peak, hardware.saturation) {
+    max(wanted, exposure + 1us)
+  } else {
+    min(wanted, exposure - 1us)
+  }
+
+  moved.clamp(hardware.shortest_exposure, hardware.longest_exposure)
+}
+
+// The exposures of the probes that were under the band, and of those that were over it.
+type Misses { under: List<Exposure> = [], over: List<Exposure> = [] }
+
+// It forgets the probes that this one contradicts, since the light has changed.
+fn Misses.add(edit self, exposure: Exposure, is_low: Bool) {
+  if is_low {
+    @over.retain(other => other > exposure)
+    @under.push(exposure)
+  } else {
+    @under.retain(other => other < exposure)
+    @over.push(exposure)
+  }
+}
+
+// Whether the band falls between this exposure and the one before. Each has to have missed twice,
+// so that one bad frame can't end the search.
+fn Misses.has_gap_below(self, exposure: Exposure) -> Bool {
+  @under.count(other => other + 1us == exposure) >= 2
+    and @over.count(other => other == exposure) >= 2
 }
 
 // Returns the peak of a frame at this exposure. If it's saturated, up to `spares` more are tried.
@@ -87,20 +121,27 @@ pub fn find_exposure(
     }
   }
 
-  var exposure = guess, saturated_probes = 0
+  var exposure = guess, saturated_probes = 0, misses = Misses {}
   for _ in 0..max_probes {
+    invariant every other in misses.under { was_under(other, hardware) }
+    invariant every other in misses.over { was_over(other, hardware) }
+
     // Saturation may be a glint. At first it's believed, which saves lamp time, and each time that
-    // it comes back it has to last longer. At the shortest exposure it would end the search, so
-    // there it has to outlast the spares of an average.
-    is_shortest = exposure == hardware.shortest_exposure
-    spares = if is_shortest { settings.spare_frames } else { saturated_probes }
+    // it comes back it has to last longer. Where no shorter exposure will do, it could end the
+    // search, so there it has to outlast the spares of an average.
+    is_last_chance =
+      exposure == hardware.shortest_exposure or misses.under.any(other => other + 1us == exposure)
+    spares = if is_last_chance { settings.spare_frames } else { saturated_probes }
     peak = probe(hardware, map, exposure, spares)
     if nearly_fills(peak, hardware.saturation) { return exposure }
     if peak >= hardware.saturation { saturated_probes += 1 }
 
+    is_low = is_under(peak, hardware.saturation)
+    misses.add(exposure, is_low)
+    if misses.has_gap_below(exposure) { fail Refusal.no_suitable_exposure }
+
     next = next_exposure(hardware, exposure, peak)
     if next == exposure {
-      is_low = 100 * Int(peak) < target_percent * Int(hardware.saturation)
       fail if is_low { Refusal.too_dim } else { Refusal.too_bright }
     }
 
