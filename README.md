@@ -149,16 +149,29 @@ A scan takes one warmup for each lighting, 17 frames for each spot and the waits
 spots that are ready at once take 2.9 s. The driver's own work on 64 spots was about 5 ms.
 
 ## How accurate it is
-On the simulator, with its usual noise and the default settings, a curve is within:
+On the simulator, with its usual noise and the default settings, **at least 99 curves in 100** have
+every number within:
 - **one percentage point of the truth from 10 to 55 °C, at a `brightness` of 0.05 or more.**
 - **half a point up to 40 °C, at a `brightness` of 1 or more.** That limit is 7 °C lower for each
   halving of the brightness.
 
-**A curve from a second try may be twice as far from the truth:** two points, and one.
+**A curve from a second try may be twice as far from the truth:** two points, and one. Those too
+hold for at least 99 curves in 100.
 
-These take a temperature that's steady during each call or spot, and don't cover a faulty pixel that's
-missed, or a spike too weak to saturate. Beyond them, the error can be larger, and the driver
-doesn't refuse.
+Noise can always pass a bound. These are the worst that we measured, with 10,000 seeds for each of the
+hardest conditions that we found. Those have the most heat that the bound allows, a reused dark reading,
+a tile that barely fills 80% of the range, and a sample that nearly saturates.
+
+| Bound | Worst miss, from the truth | Most curves that missed, in 10,000 |
+|-|-|-|
+| Half a point | 0.66 points | 47 |
+| One point | 1.24 points | 66 |
+| A second try's one point | 1.22 points | 8 |
+| A second try's two points | 2.72 points | 97 |
+
+The bounds take a sample and a temperature that are steady during each call or spot. They don't cover a
+faulty pixel that's missed, or a spike too weak to saturate. Beyond them, the error can be larger, and
+the driver doesn't refuse.
 
 Heat raises dark current, and a dim lamp lengthens the exposure. So the driver takes a new dark
 reading whenever reusing the nearest could cost over a quarter of a point, even within

@@ -3,7 +3,7 @@
 import spectrometer { Settings }
 import spectrometer/instrument { Fault, Hardware }
 import spectrometer/simulator { Simulator }
-import ./script { Step, is_near, play }
+import ./script { Step, count_near, is_near, play }
 import ./rig { Rig, gaps }
 
 // The worst error of a root that's `warmer` than its white reference, in ten-thousandths.
@@ -30,6 +30,29 @@ test "so is one with either heat or a dim lamp, whether or not `max_dark_drift` 
   var usual = Rig.new(), strict = Rig.new(Settings { max_dark_drift: 10 })
   expect error_at(edit usual, brightness, degrees, 250) < 50.0
   expect error_at(edit strict, brightness, degrees, each(10, 250)) < 50.0
+}
+
+// A sample of 115%, a degree above its reference, with a dark reading from 0.25 °C below.
+fn hard_case(seed: Int, brightness: F64, white_temperature: i32) -> List<Int?> {
+  var kit = Rig { ..Rig.new(), bench: Simulator.new(seed: seed) }
+  kit.bench.brightness = brightness
+  kit.bench.sensor_temperature = white_temperature
+  kit.take_white()
+  kit.bench.sensor_temperature += 750
+  _ = kit.measure(_ => 1.15)
+  kit.bench.sensor_temperature += 250
+  kit.measure(_ => 1.15).reflectance
+}
+
+test "noise can take a number just past half a point" {
+  expect hard_case(4845, 1.0, 39_000)[4] == 11_559
+}
+
+test "but 99 curves in 100 are within it, and the rest aren't far out" {
+  set_time_limit(120s)
+  curves = List.filled_by(500, seed => hard_case(seed, 0.25, 25_000))
+  expect curves.count(points => count_near(points, 11_500, 50) == 256) >= 495
+  expect curves.all(points => count_near(points, 11_500, 100) == 256)
 }
 
 fn hot_and_dim(settings: Settings = Settings {}, hardware: Hardware = simulator.hardware) -> Rig {
