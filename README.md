@@ -140,7 +140,7 @@ change whether a spot is refused after you were told, so **go by `spots`.**
 ## What it costs
 A root takes one warmup and 17 frames of lamp time, which is 1.8 s on the simulator. Dark readings
 take none, and nor do the three frames that look for stuck pixels. With 3,648 pixels, the driver's
-own work was about 30 µs a root on an x86-64 server (bench/main.stet).
+own work was about 40 µs a root on an x86-64 server (bench/main.stet).
 
 A glossy root's two tries take about 0.03 s more than that 1.8 s, since the first is soon given up on
 and the second's frames are short. A second try also needs a dark reading at its own exposure.
@@ -180,7 +180,7 @@ the lamp off. **We assume that dark current rises with temperature and doubles n
 7 °C,** and that the rest of a pixel's dark level is steady.
 
 ## Samples that move
-A frame's *level* is the mean count of the pixels that are tested for saturation. **An average is
+A frame's *level* is the mean count of the pixels that are tested for saturation. **A lit average is
 refused if its highest and lowest levels differ by over 1/64 of the range.** A tile is then refused as
 `unsteady_light`, and the old reference is kept. A root or a spot is refused as `unsteady_root`, which
 earns no second try. Leftover and saturated frames don't count, and of two tries, only the second is

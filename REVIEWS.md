@@ -1,4 +1,5 @@
 # Reviews
+The three bugs below have since been dealt with, and so have limits 13 and 14. The other limits stay.
 
 ## 2027-01-07, at f43d693
 One small bug. Nothing broke the rules in SPEC.md, the ticket on second tries or NOTES.md.
