@@ -1,6 +1,7 @@
 import spectrometer { Refusal }
 import spectrometer/instrument { Instrument }
-import ./rig { Rig, gaps }
+import ./script { count_near }
+import ./rig { Rig, gaps, ready_rig }
 
 test "a blown lamp gives no curve, and the reference is still good once it shines again" {
   var kit = Rig.new()
@@ -14,6 +15,15 @@ test "a blown lamp gives no curve, and the reference is still good once it shine
   kit.bench.brightness = 1.0
   curve = kit.measure_root()
   expect gaps(curve).is_empty() and kit.worst_error(curve) < 50.0
+}
+
+test "a refused reference leaves the old one in use, even if the lamp has dimmed" {
+  var kit = ready_rig()
+  kit.bench.brightness = 0.027
+  expect kit.take_white() fails Refusal.too_dim
+  expect kit.white_need() is none
+  curve = kit.measure(_ => 0.8)
+  expect curve.exposure == 16_497us and count_near(curve.reflectance, 216, 25) == 256
 }
 
 test "a sample that reflects 1% is refused, and one that reflects 3% is measured" {

@@ -37,6 +37,15 @@ test "glints or one bad frame don't pass for light that no exposure suits" {
   expect kit.driver.white?.exposure == exposure
 }
 
+test "nor do two spikes at one exposure, if the next shorter one has only missed once" {
+  var kit = quick_rig(3200.0)
+  kit.take_white()
+  expect kit.driver.white?.exposure == 5us
+  for frame in [8, 12] { kit.upsets[frame] = :spike(9, 62_000) }
+  expect kit.take_white() succeeds
+  expect kit.driver.white?.exposure == 5us
+}
+
 test "nor do glints hide it" {
   var kit = quick_rig(each(3020.0, 3100.0, 10_000.0))
   kit.bench.glint_every = each(3..12)

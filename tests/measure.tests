@@ -1,7 +1,8 @@
 import spectrometer { Refusal, Settings }
 import spectrometer/instrument { Hardware, Instrument }
 import spectrometer/simulator { Defect }
-import ./rig { Rig, gaps }
+import ./script { count_near }
+import ./rig { Rig, gaps, ready_rig }
 
 test "a root's curve is within half a percent of the truth, despite bad pixels and glints" {
   var kit = Rig.new()
@@ -168,6 +169,19 @@ test "a missing or stale reference is refused without lighting the lamp" {
 
   kit.take_white()
   expect kit.measure_root() succeeds
+}
+
+test "a reference that's refused for its temperature is good again once that comes back" {
+  var kit = ready_rig()
+  before = kit.bench.lamp_time
+  kit.bench.sensor_temperature = 27_001
+  expect kit.white_need() == :temperature_changed
+  expect kit.measure(_ => 0.8) fails Refusal.needs_white(:temperature_changed)
+  expect kit.bench.lamp_time == before
+
+  kit.bench.sensor_temperature = 27_000
+  expect kit.white_need() is none
+  expect count_near(kit.measure(_ => 0.8).reflectance, 8000, 50) == 256
 }
 
 test "a reference that expires during the frames is refused" {

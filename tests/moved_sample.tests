@@ -45,6 +45,13 @@ test "a root that moves during its second try is refused" {
   expect steady.exposure == 8248us and count_near(steady.reflectance, 13_000, 100) == 256
 }
 
+test "a root that moves in its first try, and also runs out of spares, gets its second" {
+  var kit = ready_rig()
+  kit.upsets = Map.of_pairs([(4, :gray(0.4)), (8, :gray(1.3))])
+  curve = kit.measure(_ => 0.8)
+  expect curve.exposure == 8248us and count_near(curve.reflectance, 13_000, 100) == 256
+}
+
 test "a spot that moves is refused like any other, and the scan goes on" {
   var kit = ready_rig()
   kit.upsets[17 + 8] = :gray(0.0)

@@ -1,4 +1,4 @@
-import spectrometer { Curve, Driver, Settings }
+import spectrometer { Curve, Driver, Settings, WhiteNeed }
 import spectrometer/instrument { Hardware, Instrument }
 import spectrometer/simulator { Bench, Simulator }
 import ./meddler { Meddler, Upsets }
@@ -27,6 +27,10 @@ pub fn Rig.take_white(edit self) {
   with Instrument, Bench = edit @bench {
     with Instrument = edit wrapper { @driver.take_white() }
   }
+}
+
+pub fn Rig.white_need(edit self) -> WhiteNeed? {
+  with Instrument = edit @bench { @driver.white_need() }
 }
 
 pub fn Rig.measure_root(edit self) -> Curve { @measure(yellow_root) }

@@ -1,7 +1,7 @@
 import spectrometer { Curve, Refusal, Settings }
 import spectrometer/instrument { Fault, Instrument }
 import spectrometer/operator { Operator }
-import ./script { Step, is_near, play }
+import ./script { Step, count_near, is_near, play }
 import ./rig { Rig, gaps, ready_rig }
 
 test "five spots share one warmup, even if they need a new dark reading, and are summed up" {
@@ -151,6 +151,16 @@ test "a spot whose reference is left behind during its frames is refused, and en
   run = play(edit kit, [:move_to(26_960), :ready, :ready, :ready])
   expect run.refusals() == [none, :needs_white(:temperature_changed)]
   expect run.scan.ending == :needs_white(:temperature_changed) and run.questions.size == 2
+}
+
+test "if that's the 64th spot, the scan ends for its reference, and not as full" {
+  var kit = ready_rig()
+  kit.upsets[63 * 17 + 8] = :move_to(28_000)
+  run = play(edit kit, [Step.gray(0.8)] + List.filled(100, Step.ready))
+  expect run.scan.spots.size == 64 and run.curves().size == 63
+  expect run.refusals()[63] == :needs_white(:temperature_changed)
+  expect run.scan.ending == :needs_white(:temperature_changed) and run.lightings == 1
+  expect count_near(run.summary().mean, 8000, 50) == 256
 }
 
 test "a spot whose temperature runs away from any dark reading is refused, and the scan goes on" {

@@ -1,6 +1,6 @@
 // A root that runs out of spare frames, and is tried again at half the exposure.
 
-import spectrometer { Curve, Refusal, Settings }
+import spectrometer { Curve, Driver, Refusal, Settings }
 import spectrometer/instrument { Fault, Hardware }
 import spectrometer/simulator
 import ./script { Step, count_near, is_near, play }
@@ -82,6 +82,15 @@ test "there's no second try if half the exposure is under the shortest" {
   } else {
     expect kit.measure(_ => 1.3) fails Refusal.saturated
   }
+}
+
+test "nor is there one if the sensor clips under the data sheet's `saturation`" {
+  hardware = Hardware { ..simulator.hardware, saturation: 65_535 }
+  var kit = Rig { ..Rig.new(), driver: Driver.new(hardware) }
+  kit.take_white()
+  curve = kit.measure(_ => 1.5)
+  expect curve.exposure == kit.driver.white?.exposure
+  expect is_near(curve.reflectance[136], 11_750, 50)
 }
 
 test "an odd exposure is scaled by the exact ratio, and not by two" {

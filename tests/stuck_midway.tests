@@ -5,7 +5,7 @@ import spectrometer { Curve, Refusal, Settings }
 import spectrometer/instrument { Hardware }
 import spectrometer/simulator
 import ./meddler { Upset }
-import ./script { play }
+import ./script { count_near, play }
 import ./rig { Rig, gaps, ready_rig }
 
 test "a pixel that sticks after any frame of a reference has no number in later calls" {
@@ -30,6 +30,18 @@ test "nor has one that sticks after any frame of a root that takes a dark readin
   _ = kit.measure_root()
   curve = kit.measure_root()
   expect gaps(curve) == [25] and kit.worst_error(curve) < 50.0
+}
+
+test "a pixel that sticks is found even if a spike in the survey hid its healthy dark count" {
+  var kit = Rig.new()
+  kit.upsets[5] = :spike(25, 60_000)
+  kit.take_white()
+  expect gaps(kit.measure(_ => 1.3)).is_empty()
+
+  // A second try's dark reading can't judge the check, so only the reference's is left to.
+  kit.bench.defects[25] = :stuck(9000)
+  curve = kit.measure(_ => 1.3)
+  expect gaps(curve) == [25] and count_near(curve.reflectance, 13_000, 100) == 255
 }
 
 type Call = white | root | glossy_root | scan
