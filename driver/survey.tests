@@ -1,6 +1,7 @@
-import ../simulator { Simulator, hardware }
+import ../simulator { Bench, Simulator, hardware }
+import ../tests/meddler { Meddler, Upsets }
 
-with Instrument = Simulator.new()
+with Instrument, Bench = Simulator.new()
 
 fn hot_pixels() -> List<Int> {
   map = map_hot_pixels(hardware).map
@@ -19,19 +20,7 @@ test "a sensor that's flooded in the dark is refused, and not mapped as all hot"
   expect hot_pixels() fails Refusal.not_dark
 }
 
-type CosmicRay { frames_until: Int }
-
-CosmicRay is Instrument {
-  forward set_lamp, set_shutter, set_exposure, temperature, now, pause
-
-  fn read_frame(edit self, edit frame: [u16]) {
-    Instrument.read_frame(edit frame)
-    if @frames_until == 0 { frame[40] = 65_000 }
-    @frames_until -= 1
-  }
-}
-
 test "one cosmic ray doesn't make a pixel hot" {
-  frames_until = each(0..6)
-  with Instrument = (CosmicRay { frames_until }) { expect hot_pixels().is_empty() }
+  upsets: Upsets = Map.of_pairs([(each(1..=6), :spike(40, 65_000))])
+  with Instrument = (Meddler { upsets }) { expect hot_pixels().is_empty() }
 }

@@ -3,7 +3,8 @@
 import spectrometer { Settings }
 import spectrometer/instrument { Fault, Hardware }
 import spectrometer/simulator { Simulator }
-import ./script { Step, count_near, is_near, play }
+import ./change { Change }
+import ./script { count_near, is_near, play, spot_after_each }
 import ./rig { Rig, gaps }
 
 // The worst error of a root that's `warmer` than its white reference, in ten-thousandths.
@@ -97,7 +98,7 @@ test "so is each spot of a scan, however far the temperature moves between them"
   kit.take_white()
   sign = each(1, -1)
   temperatures = List.filled_by(21, step => i32(start + sign * step.pow(3) / 4))
-  curves = play(edit kit, temperatures.flat_map(next => [Step.move_to(next), :ready])).curves()
+  curves = play(edit kit, spot_after_each(temperatures.map(next => Change.move_to(next)))).curves()
   expect curves.count(curve => gaps(curve).is_empty() and kit.worst_error(curve) < bound) == 21
 }
 

@@ -40,9 +40,9 @@ data Turn { sample: Sample, waits: Waits, warmer: Warmer?, sticks: Position? }
 type Turns = List<Turn> where it.size <= 10
 
 fn Turn.steps(self) -> List<Step> {
-  var steps: List<Step> = [:not_yet(@waits), :gray(F64(@sample.percent) / 100.0)]
-  if @warmer is some(warmer) { steps.push(:move_to(i32(25_000 + warmer))) }
-  if @sticks is some(pixel) { steps.push(:stick(pixel, 9000)) }
+  var steps: List<Step> = [:not_yet(@waits), :change(:gray(F64(@sample.percent) / 100.0))]
+  if @warmer is some(warmer) { steps.push(:change(:move_to(i32(25_000 + warmer)))) }
+  if @sticks is some(pixel) { steps.push(:change(:stick(pixel, 9000))) }
   steps + [:ready]
 }
 
@@ -83,7 +83,7 @@ test "at a steady temperature, only idling or a second try costs another warmup"
   var kit = small_rig(limit * 1ms)
   exposure = kit.driver.white?.exposure else panic("there's a white reference")
   steady = turns.flat_map(turn => Turn { ..turn, warmer: none }.steps())
-  run = play(edit kit, [Step.move_to(i32(25_000 + warmer))] + steady)
+  run = play(edit kit, [Step.change(:move_to(i32(25_000 + warmer)))] + steady)
 
   var lightings = 0, lamp_time = 0s, is_lit = false, has_half_dark = false, leftover = exposure
   for turn in turns {
@@ -111,17 +111,17 @@ test "whichever call fails, the scan fails with the light out, and the next one 
   // It takes dark readings before and after a lighting, refuses a spot, lets the lamp idle and
   // saves a spot by a second try.
   steps: List<Step> = [
-    :move_to(25_500),
+    :change(:move_to(25_500)),
     :ready,
-    :gray(2.5),
+    :change(:gray(2.5)),
     :ready,
-    :gray(0.5),
-    :move_to(26_000),
+    :change(:gray(0.5)),
+    :change(:move_to(26_000)),
     :ready,
     :ready,
     :not_yet(4),
     :ready,
-    :gray(1.3),
+    :change(:gray(1.3)),
     :ready,
   ]
   start = small_rig()

@@ -1,16 +1,11 @@
 // Wraps the simulator, to change things partway through a call.
 
-import spectrometer/instrument { Instrument, Temperature }
-import spectrometer/simulator { Bench }
+import spectrometer/instrument { Instrument }
+import ./change { Change }
 
-// A blank or a spike spoils its own frame. The rest happen just after theirs, so they show from the
-// next frame but one.
-pub type Upset =
-  | blank
-  | spike(Int, u16)
-  | gray(F64)  // The sample reflects this share at every wavelength.
-  | stick(Int, u16)
-  | move_to(Temperature)
+// A blank or a spike spoils its own frame. A change happens just after its frame, so it shows from
+// the next frame but one.
+pub type Upset = blank | spike(Int, u16) | change(Change)
 
 // Each has the number of its frame, counting from 1, leftovers included.
 pub type Upsets = Map<Int, Upset>
@@ -26,9 +21,7 @@ pub Meddler is Instrument {
     match @upsets.get(@frames) else return {
       :blank => frame.fill(0)
       :spike(pixel, count) => frame[pixel] = count
-      :gray(share) => simulator.place(_ => share)
-      :stick(pixel, level) => Bench.set_defect(pixel, :stuck(level))
-      :move_to(temperature) => Bench.set_temperature(temperature)
+      :change(change) => change.apply()
     }
   }
 }

@@ -1,12 +1,12 @@
 // A tile or a root whose frames don't agree, as it moved or one was blank.
 
 import spectrometer { Refusal }
-import ./script { count_near, play }
+import ./script { count_near, play, spot_after_each }
 import ./rig { Rig, gaps, ready_rig }
 
 test "a root that's lifted during its frames is refused" {
   var kit = ready_rig()
-  kit.upsets[8] = :gray(0.0)
+  kit.upsets[8] = :change(:gray(0.0))
   expect kit.measure_root() fails Refusal.unsteady_root
 }
 
@@ -14,14 +14,19 @@ expect "{Refusal.unsteady_root}".contains("hold it still and try again")
 
 test "a sample that drops by under 1/64 of the range is averaged" {
   var kit = ready_rig()
-  kit.upsets[8] = :gray(0.78)
+  kit.upsets[8] = :change(:gray(0.78))
   expect count_near(kit.measure(_ => 0.8).reflectance, 7900, 50) == 256
 }
 
 test "one that drops further, or has a blank frame, is refused with no second try" {
   start = ready_rig()
   var kit = copy start
-  if each(false, true) { kit.upsets[5] = :blank } else { kit.upsets[8] = :gray(each(0.76, 0.0)) }
+  if each(false, true) {
+    kit.upsets[5] = :blank
+  } else {
+    kit.upsets[8] = :change(:gray(each(0.76, 0.0)))
+  }
+
   expect kit.measure(_ => 0.8) fails Refusal.unsteady_root
   expect kit.is_dark() and kit.bench.lightings == start.bench.lightings + 1
   expect kit.bench.lamp_time - start.bench.lamp_time <= 1_780_449us
@@ -31,14 +36,14 @@ test "one that drops further, or has a blank frame, is refused with no second tr
 test "a tile that tilts, or has a blank frame, is refused, and any old reference is kept" {
   var kit = if each(false, true) { ready_rig() } else { Rig.new() }
   taken_at = kit.driver.white?.taken_at
-  if each(false, true) { kit.upsets[25] = :blank } else { kit.upsets[21] = :gray(0.8) }
+  if each(false, true) { kit.upsets[25] = :blank } else { kit.upsets[21] = :change(:gray(0.8)) }
   expect kit.take_white() fails Refusal.unsteady_light
   expect kit.is_dark() and kit.driver.white?.taken_at == taken_at
 }
 
 test "a root that moves during its second try is refused" {
   var kit = ready_rig()
-  kit.upsets[18] = :gray(1.0)
+  kit.upsets[18] = :change(:gray(1.0))
   expect kit.measure(_ => 1.3) fails Refusal.unsteady_root
 
   steady = kit.measure(_ => 1.3)
@@ -47,15 +52,15 @@ test "a root that moves during its second try is refused" {
 
 test "a root that moves in its first try, and also runs out of spares, gets its second" {
   var kit = ready_rig()
-  kit.upsets = Map.of_pairs([(4, :gray(0.4)), (8, :gray(1.3))])
+  kit.upsets = Map.of_pairs([(4, :change(:gray(0.4))), (8, :change(:gray(1.3)))])
   curve = kit.measure(_ => 0.8)
   expect curve.exposure == 8248us and count_near(curve.reflectance, 13_000, 100) == 256
 }
 
 test "a spot that moves is refused like any other, and the scan goes on" {
   var kit = ready_rig()
-  kit.upsets[17 + 8] = :gray(0.0)
-  run = play(edit kit, [:gray(0.4), :ready, :gray(0.6), :ready, :gray(0.5), :ready])
+  kit.upsets[17 + 8] = :change(:gray(0.0))
+  run = play(edit kit, spot_after_each([:gray(0.4), :gray(0.6), :gray(0.5)]))
   expect run.refusals() == [none, :unsteady_root, none]
   expect run.told() == [none, none, :unsteady_root, none] and run.lightings == 1
   expect count_near(run.summary().mean, 4500, 50) == 256
@@ -95,7 +100,7 @@ test "or in the tile's" {
 
 test "a root that moves while its reference goes stale is refused for the reference" {
   var kit = ready_rig()
-  kit.upsets = Map.of_pairs([(8, :gray(0.0)), (9, :move_to(28_000))])
+  kit.upsets = Map.of_pairs([(8, :change(:gray(0.0))), (9, :change(:move_to(28_000)))])
   if each(false, true) {
     expect play(edit kit, [:ready, :ready]).refusals() == [:needs_white(:temperature_changed)]
   } else {

@@ -1,14 +1,15 @@
 import spectrometer { Curve, Refusal, Settings }
 import spectrometer/instrument { Fault, Instrument }
 import spectrometer/operator { Operator }
-import ./script { Step, count_near, is_near, play }
+import ./change { Change }
+import ./script { Step, count_near, is_near, play, spot_after_each }
 import ./rig { Rig, gaps, ready_rig }
 
 test "five spots share one warmup, even if they need a new dark reading, and are summed up" {
   var kit = ready_rig()
   kit.bench.sensor_temperature = each(25_000, 26_000)
   amounts = [0.6, 0.7, 0.8, 0.9, 1.0]
-  run = play(edit kit, amounts.flat_map(amount => [Step.carotene(amount), :ready]))
+  run = play(edit kit, spot_after_each(amounts.map(amount => Change.carotene(amount))))
   expect run.curves().size == 5 and run.scan.ending == :done
   for i, curve in run.curves() {
     expect gaps(curve).is_empty() and kit.worst_error(curve, amounts[i]) < 50.0
@@ -35,7 +36,7 @@ test "the lamp is first lit at \"ready\", and goes out at the idle limit" {
 
 test "the caller hears of a refused spot, which doesn't end the scan or enter its summary" {
   var kit = ready_rig()
-  run = play(edit kit, [0.4, 2.5, 0.5, 0.01, 0.9].flat_map(share => [Step.gray(share), :ready]))
+  run = play(edit kit, spot_after_each([0.4, 2.5, 0.5, 0.01, 0.9].map(share => Change.gray(share))))
   expect run.refusals() == [none, :saturated, none, :root_too_dark, none]
   expect run.told() == [none, none, :saturated, none, :root_too_dark, none]
   expect run.questions.map(progress => progress.spots) == [0, 1, 2, 3, 4, 5]
@@ -47,7 +48,7 @@ test "the caller hears of a refused spot, which doesn't end the scan or enter it
 test "spots stay accurate as the sensor warms, until the reference is left behind" {
   var kit = ready_rig()
   temperatures = [i32(25_500), 26_000, 26_500, 27_500]
-  run = play(edit kit, temperatures.flat_map(next => [Step.move_to(next), :ready]))
+  run = play(edit kit, spot_after_each(temperatures.map(next => Change.move_to(next))))
   expect run.refusals() == [none, none, none]
   expect run.scan.ending == :needs_white(:temperature_changed)
   curves = run.curves()
@@ -59,7 +60,7 @@ test "spots stay accurate as the sensor warms, until the reference is left behin
 
 test "a pixel that sticks has no number in any spot of its lighting" {
   var kit = ready_rig()
-  run = play(edit kit, [:ready, :ready, :stick(25, 9000), :ready])
+  run = play(edit kit, [:ready, :ready, :change(:stick(25, 9000)), :ready])
   expect run.lightings == 1 and run.curves().count(curve => gaps(curve) == [25]) == 3
   mean = Curve { ..run.curves()[0], reflectance: run.summary().mean }
   expect gaps(mean) == [25] and kit.worst_error(mean) < 50.0
@@ -68,7 +69,7 @@ test "a pixel that sticks has no number in any spot of its lighting" {
 
 test "it keeps its number in the spots of an earlier lighting" {
   var kit = ready_rig()
-  run = play(edit kit, [:ready, :not_yet(20), :stick(25, 9000), :ready])
+  run = play(edit kit, [:ready, :not_yet(20), :change(:stick(25, 9000)), :ready])
   expect run.curves().map(gaps) == [[], [25]]
   expect run.summary().mean[25] is none
 }
@@ -94,7 +95,7 @@ test "\"done\" at once gives no spots, no summary and no lamp time" {
 
 test "\"ready\" for ever fills the scan on one lighting, whether or not its spots are refused" {
   var kit = ready_rig()
-  (sample, curves) = each((Step.carotene(0.8), 64), (Step.gray(2.5), 0))
+  (sample, curves) = each((Step.change(:carotene(0.8)), 64), (Step.change(:gray(2.5)), 0))
   run = play(edit kit, [sample] + List.filled(100, Step.ready))
   expect run.scan.spots.size == 64 and run.curves().size == curves
   expect run.scan.ending == :full and run.questions.size == 64
@@ -124,14 +125,21 @@ test "a dark reading that's only wanted for accuracy costs no warmup either" {
   kit.bench.brightness = 0.05
   kit.bench.sensor_temperature = 55_000
   kit.take_white()
-  run = play(edit kit, [:move_to(54_800), :ready, :ready, :ready])
+  run = play(edit kit, [:change(:move_to(54_800)), :ready, :ready, :ready])
   expect run.lightings == 1
   expect run.curves().count(curve => gaps(curve).is_empty() and kit.worst_error(curve) < 100.0) == 3
 }
 
 test "a spot that can't have a dark reading is refused before the lamp is lit" {
   var kit = ready_rig()
-  run = play(edit kit, [:move_to(26_000), :stick(9, 65_000), :ready, :recover(9), :ready, :ready])
+  run = play(edit kit, [
+    :change(:move_to(26_000)),
+    :change(:stick(9, 65_000)),
+    :ready,
+    :change(:recover(9)),
+    :ready,
+    :ready,
+  ])
   expect run.refusals() == [:saturated, none, none] and run.told()[1] == :saturated
   expect run.lightings == 1 and run.lamp_time < 2100ms
 }
@@ -140,7 +148,7 @@ test "the lamp isn't lit if the dark reading has used up the reference's time" {
   var kit = ready_rig()
   white = kit.driver.white else panic("there's a white reference")
   kit.bench.pass_time(white.taken_at + 10m - 1500ms - 20 * white.exposure - kit.bench.clock)
-  run = play(edit kit, [:move_to(26_000), :ready])
+  run = play(edit kit, [:change(:move_to(26_000)), :ready])
   expect run.questions.size == 1 and run.scan.ending == :needs_white(:too_old)
   expect run.scan.spots.is_empty() and run.lightings == 0
 }
@@ -148,15 +156,15 @@ test "the lamp isn't lit if the dark reading has used up the reference's time" {
 test "a spot whose reference is left behind during its frames is refused, and ends the scan" {
   var kit = ready_rig()
   kit.bench.warming_per_frame = 1
-  run = play(edit kit, [:move_to(26_960), :ready, :ready, :ready])
+  run = play(edit kit, [:change(:move_to(26_960)), :ready, :ready, :ready])
   expect run.refusals() == [none, :needs_white(:temperature_changed)]
   expect run.scan.ending == :needs_white(:temperature_changed) and run.questions.size == 2
 }
 
 test "if that's the 64th spot, the scan ends for its reference, and not as full" {
   var kit = ready_rig()
-  kit.upsets[63 * 17 + 8] = :move_to(28_000)
-  run = play(edit kit, [Step.gray(0.8)] + List.filled(100, Step.ready))
+  kit.upsets[63 * 17 + 8] = :change(:move_to(28_000))
+  run = play(edit kit, [Step.change(:gray(0.8))] + List.filled(100, Step.ready))
   expect run.scan.spots.size == 64 and run.curves().size == 63
   expect run.refusals()[63] == :needs_white(:temperature_changed)
   expect run.scan.ending == :needs_white(:temperature_changed) and run.lightings == 1
@@ -174,11 +182,11 @@ test "a spot whose temperature runs away from any dark reading is refused, and t
 test "a pixel that was only stuck in one of a lighting's dark readings has no number in any spot" {
   var kit = ready_rig()
   run = play(edit kit, [
-    :move_to(26_000),
-    :stick(25, 9000),
+    :change(:move_to(26_000)),
+    :change(:stick(25, 9000)),
     :ready,
-    :recover(25),
-    :move_to(25_000),
+    :change(:recover(25)),
+    :change(:move_to(25_000)),
     :ready,
   ])
   expect run.lightings == 1 and run.curves().map(gaps) == [[25], [25]]

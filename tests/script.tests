@@ -1,19 +1,21 @@
 // Plays the operator of a scan, from a script.
 
 import spectrometer { Curve, Refusal, Scan, Summary }
-import spectrometer/instrument { Instrument, Temperature }
+import spectrometer/instrument { Instrument }
 import spectrometer/operator { Answer, Operator, Progress }
 import spectrometer/simulator { Bench }
+import ./change { Change }
 import ./rig { Rig }
 
 pub type Step =
   | ready
   | not_yet(Size)  // It's said this many times.
-  | carotene(F64)
-  | gray(F64)  // The sample reflects this share at every wavelength.
-  | move_to(Temperature)
-  | stick(Int, u16)
-  | recover(Int)
+  | change(Change)
+
+// A script with one spot after each change.
+pub fn spot_after_each(changes: [Change]) -> List<Step> {
+  changes.flat_map(change => [Step.change(change), :ready])
+}
 
 // A scan, what it asked and what it cost the lamp.
 pub data Run { scan: Scan, questions: List<Progress>, lightings: Int, lamp_time: Duration }
@@ -21,7 +23,7 @@ pub data Run { scan: Scan, questions: List<Progress>, lightings: Int, lamp_time:
 // It starts with the usual root on the window, and says "done" when the script runs out.
 pub fn play(edit kit: Rig, script: [Step]) -> Run {
   (lightings, lamp_time) = (kit.bench.lightings, kit.bench.lamp_time)
-  var player = Player { steps: script.reversed() + [Step.carotene(0.8)] }
+  var player = Player { steps: script.reversed() + [Step.change(:carotene(0.8))] }
   var wrapper = kit.next_meddler()
   scan = with Instrument, Bench = edit kit.bench, Operator = edit player {
     with Instrument = edit wrapper { kit.driver.scan() }
@@ -55,12 +57,7 @@ fn next_answer(edit steps: List<Step>) -> Answer {
         steps.push(:not_yet(times - 1))
         return :not_yet
       }
-      :carotene(amount) =>
-        simulator.place(wavelength => simulator.root_reflectance(wavelength, amount, 0.6))
-      :gray(share) => simulator.place(_ => share)
-      :move_to(temperature) => Bench.set_temperature(temperature)
-      :stick(pixel, level) => Bench.set_defect(pixel, :stuck(level))
-      :recover(pixel) => Bench.set_defect(pixel, none)
+      :change(change) => change.apply()
     }
   }
 

@@ -3,7 +3,8 @@
 import spectrometer { Curve, Driver, Refusal, Settings }
 import spectrometer/instrument { Fault, Hardware }
 import spectrometer/simulator
-import ./script { Step, count_near, is_near, play }
+import ./change { Change }
+import ./script { count_near, is_near, play, spot_after_each }
 import ./rig { Rig, gaps, ready_rig }
 
 test "a glossy root gets its curve on one lighting, and the next starts at the full exposure" {
@@ -137,7 +138,7 @@ test "a second try's dark reading is kept for the next" {
 
 test "in a scan, both tries are one spot, whose curve counts like any other" {
   var kit = ready_rig()
-  run = play(edit kit, [0.4, 1.3, 0.5, 0.01, 0.9].flat_map(share => [Step.gray(share), :ready]))
+  run = play(edit kit, spot_after_each([0.4, 1.3, 0.5, 0.01, 0.9].map(share => Change.gray(share))))
   expect run.told() == [none, none, none, none, :root_too_dark, none]
   expect run.refusals() == [none, none, none, :root_too_dark, none]
   expect run.curves().map(curve => curve.exposure) == [16_497us, 8248us, 16_497us, 16_497us]
@@ -148,7 +149,7 @@ test "in a scan, both tries are one spot, whose curve counts like any other" {
 test "the lamp only goes out after a glossy spot that needs a dark reading" {
   (dark_readings, lightings) = each((16, 2), (2, 2), (1, 4))
   var kit = ready_rig(Settings { dark_readings })
-  run = play(edit kit, [:gray(1.3), :ready, :ready, :ready, :ready])
+  run = play(edit kit, [:change(:gray(1.3)), :ready, :ready, :ready, :ready])
   expect run.curves().count(curve => count_near(curve.reflectance, 13_000, 100) == 256) == 4
   expect run.lightings == lightings
 }
@@ -158,7 +159,13 @@ test "one check for stuck pixels serves both exposures of a lighting, even in he
   kit.bench.brightness = each(1.0, 0.05)
   kit.bench.sensor_temperature = each(25_000, 55_000)
   kit.take_white()
-  run = play(edit kit, [:gray(0.5), :ready, :stick(25, 40_000), :gray(1.6), :ready])
+  run = play(edit kit, [
+    :change(:gray(0.5)),
+    :ready,
+    :change(:stick(25, 40_000)),
+    :change(:gray(1.6)),
+    :ready,
+  ])
   expect run.lightings == 1 and run.curves().map(gaps) == [[25], [25]]
   expect run.curves()[1].exposure == run.curves()[0].exposure / 2
 }

@@ -11,7 +11,7 @@ import ./rig { Rig, gaps, ready_rig }
 test "a pixel that sticks after any frame of a reference has no number in later calls" {
   (pixel, level) = each((25, 9000), (25, 5000), (136, 25_000))
   var kit = Rig.new()
-  kit.upsets[each(1..=48)] = :stick(pixel, u16(level))
+  kit.upsets[each(1..=48)] = :change(:stick(pixel, u16(level)))
   kit.take_white()
   for temperature in [i32(25_000), 26_500] {
     kit.bench.sensor_temperature = temperature
@@ -26,7 +26,7 @@ test "a pixel that sticks after any frame of a reference has no number in later 
 test "nor has one that sticks after any frame of a root that takes a dark reading" {
   var kit = ready_rig()
   kit.bench.sensor_temperature = 26_000
-  kit.upsets[each(1..=37)] = :stick(25, 3800)
+  kit.upsets[each(1..=37)] = :change(:stick(25, 3800))
   _ = kit.measure_root()
   curve = kit.measure_root()
   expect gaps(curve) == [25] and kit.worst_error(curve) < 50.0
@@ -55,7 +55,7 @@ fn make_call(edit kit: Rig, call: Call) -> List<Curve> {
     }
     :root => [kit.measure_root()]
     :glossy_root => [kit.measure(_ => 1.8)]
-    :scan => play(edit kit, [:ready, :gray(1.8), :ready]).curves()
+    :scan => play(edit kit, [:ready, :change(:gray(1.8)), :ready]).curves()
   }
 }
 
@@ -98,7 +98,7 @@ test "wherever a pixel sticks in any call, it alone lacks a number in the next" 
   loop {
     frame += 1
     var kit = copy start
-    kit.upsets[frame] = :stick(pixel, level)
+    kit.upsets[frame] = :change(:stick(pixel, level))
     _ = make_call(edit kit, call) catch Refusal(_) { [] }
     if kit.bench.defects.is_empty() { break }  // The call has fewer frames.
 
@@ -115,8 +115,12 @@ test "a spike, a blank frame or a jump in temperature in the survey costs no hea
   (brightness, start, survey_frames) = each((1.0, i32(25_000), 6), (0.05, i32(53_000), 8))
   kit.bench.brightness = brightness
   kit.bench.sensor_temperature = start
-  kit.upsets[each(1..=survey_frames)] =
-    each(Upset.blank, :spike(5, 60_000), :move_to(start + 2000), :move_to(start - 2000))
+  kit.upsets[each(1..=survey_frames)] = each(
+    Upset.blank,
+    :spike(5, 60_000),
+    :change(:move_to(start + 2000)),
+    :change(:move_to(start - 2000)),
+  )
   kit.take_white()
   expect gaps(kit.measure_root()).is_empty()
 }

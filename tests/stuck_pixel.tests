@@ -163,27 +163,11 @@ test "a change that's too fast for lit frames to agree still costs no pixel in t
   }
 }
 
-// Puts a spike in one frame.
-type CosmicRay { frames_before: Int }
-
-CosmicRay is Instrument {
-  forward set_lamp, set_shutter, set_exposure, temperature, now, pause
-
-  fn read_frame(edit self, edit frame: [u16]) {
-    Instrument.read_frame(edit frame)
-    if @frames_before == 0 { frame[25] = 60_000 }
-    @frames_before -= 1
-  }
-}
-
 test "one cosmic ray in the frames after a root's doesn't pass for a stuck pixel" {
   var kit = Rig.new()
   kit.take_white()
-  with Instrument = edit kit.bench {
-    with Instrument = (CosmicRay { frames_before: each(17..20) }) {
-      expect gaps(kit.driver.measure()).is_empty()
-    }
-  }
+  kit.upsets[each(18..=20)] = :spike(25, 60_000)
+  expect gaps(kit.measure(_ => 1.0)).is_empty()
 }
 
 test "a stuck pixel is only missed near its own dark level, even in heat and dim light" {
