@@ -4,8 +4,8 @@ import spectrometer { Settings }
 import spectrometer/instrument { Fault, Hardware }
 import spectrometer/simulator { Simulator }
 import ./change { Change }
-import ./script { count_near, is_near, play, spot_after_each }
-import ./rig { Rig, gaps }
+import ./rig { Rig, count_near, dim_rig, gaps, is_near, row_of }
+import ./script { play, spot_after_each }
 
 // The worst error of a root that's `warmer` than its white reference, in ten-thousandths.
 fn error_at(edit kit: Rig, brightness: F64, degrees: Int, warmer: Int) -> F64 {
@@ -56,16 +56,9 @@ test "but 99 curves in 100 are within it, and the rest aren't far out" {
   expect curves.all(points => count_near(points, 11_500, 100) == 256)
 }
 
-fn hot_and_dim(settings: Settings = Settings {}, hardware: Hardware = simulator.hardware) -> Rig {
-  var kit = Rig.new(settings, hardware)
-  kit.bench.brightness = 0.05
-  kit.bench.sensor_temperature = 55_000
-  kit.take_white()
-  kit
-}
-
 test "heat and a dim lamp together leave a whole curve within one point" {
-  var kit = hot_and_dim()
+  var kit = dim_rig(55_000)
+  kit.take_white()
   for temperature in [i32(55_250), 54_750, 53_000] {
     kit.bench.sensor_temperature = temperature
     curve = kit.measure_root()
@@ -74,7 +67,7 @@ test "heat and a dim lamp together leave a whole curve within one point" {
 }
 
 test "a curve is within one point from 10 to 55 °C, however near the last dark reading was" {
-  var kit = Rig.new(hardware: Hardware { ..simulator.hardware, pixels: 40 })
+  var kit = Rig.new(hardware: row_of(40))
   kit.bench.brightness = each(0.05, 0.1, 0.3, 1.0, 800.0)
   start = 1000 * each(10, 25, 35, 45, 50, 55)
   kit.bench.sensor_temperature = i32(start)
@@ -90,7 +83,7 @@ test "a curve is within one point from 10 to 55 °C, however near the last dark 
 }
 
 test "so is each spot of a scan, however far the temperature moves between them" {
-  var kit = Rig.new(hardware: Hardware { ..simulator.hardware, pixels: 40 })
+  var kit = Rig.new(hardware: row_of(40))
   (brightness, start, bound) =
     each((1.0, 40_000, 50.0), (0.05, 10_000, 100.0), (0.05, 55_000, 100.0))
   kit.bench.brightness = brightness
@@ -104,14 +97,16 @@ test "so is each spot of a scan, however far the temperature moves between them"
 
 test "and where even the shortest exposure is full of dark current" {
   hardware = Hardware { ..simulator.hardware, pixels: 40, shortest_exposure: each(80ms, 150ms) }
-  var kit = hot_and_dim(hardware: hardware)
+  var kit = dim_rig(55_000, hardware: hardware)
+  kit.take_white()
   kit.bench.sensor_temperature += each(3, 7, 22, 250, -2000)
   curve = kit.measure_root()
   expect gaps(curve).is_empty() and kit.worst_error(curve) < 100.0
 }
 
 test "a root isn't refused because the temperature ran away from an extra dark reading" {
-  var kit = hot_and_dim(Settings { dark_readings: each(1, 16) })
+  var kit = dim_rig(55_000, Settings { dark_readings: each(1, 16) })
+  kit.take_white()
 
   // The root ends 0.01 °C from the reference, and the new dark reading 0.17 or 0.34 °C beyond that.
   per_frame = each(i32(10), 20)
@@ -121,7 +116,8 @@ test "a root isn't refused because the temperature ran away from an extra dark r
 }
 
 test "a fault during an extra dark reading is still reported" {
-  var kit = hot_and_dim()
+  var kit = dim_rig(55_000)
+  kit.take_white()
   kit.bench.sensor_temperature = 55_100
   call = kit.bench.calls + 35
   kit.bench.failing_calls = [call]
@@ -144,7 +140,7 @@ test "a second try is within twice those bounds, and loses no healthy pixel" {
   kit.bench.brightness = brightness
   kit.bench.sensor_temperature = i32(start)
   kit.take_white()
-  exposure = kit.driver.white?.exposure else panic("there's a white reference")
+  exposure = kit.white().exposure
   (percent, sign) = (each(160, 220), each(1, -1))
   for step in 0..=20 {
     kit.bench.sensor_temperature = i32(start + sign * step.pow(3) / 4)

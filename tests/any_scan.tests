@@ -1,19 +1,15 @@
 // Scans with generated scripts, and with a fault at each call.
 
 import spectrometer { Ending, Refusal, Settings }
-import spectrometer/instrument { Fault, Hardware, Instrument }
+import spectrometer/instrument { Fault, Instrument }
 import spectrometer/operator { Operator }
-import spectrometer/simulator
-import ./script { Step, is_near, play }
-import ./rig { Rig }
+import ./rig { Rig, is_near, noiseless_rig, row_of }
+import ./script { Step, play }
 
 // A saturated try takes three frames here, as a good one does.
-fn small_rig(idle_limit: Duration = 250ms) -> Rig {
+fn scan_rig(idle_limit: Duration = 250ms) -> Rig {
   settings = Settings { frames: 2, spare_frames: 1, dark_readings: each(1, 3), idle_limit }
-  var kit = Rig.new(settings, Hardware { ..simulator.hardware, pixels: 20 })
-  kit.bench.noise = 0.0
-  kit.take_white()
-  kit
+  noiseless_rig(settings, row_of(20))
 }
 
 table Sample | percent: Int {
@@ -47,8 +43,8 @@ fn Turn.steps(self) -> List<Step> {
 }
 
 test "whatever happens between spots, each gets its own true curve or refusal" (turns: Turns) {
-  var kit = small_rig()
-  exposure = kit.driver.white?.exposure else panic("there's a white reference")
+  var kit = scan_rig()
+  exposure = kit.white().exposure
   run = play(edit kit, turns.flat_map(turn => turn.steps()))
   stale = turns.find_where(turn => turn.warmer is some(warmer) and warmer.abs() > 2000)
   kept = turns[..stale else turns.size]
@@ -80,8 +76,8 @@ test "at a steady temperature, only idling or a second try costs another warmup"
   warmer: Warmer,
   limit: Milliseconds,
 ) {
-  var kit = small_rig(limit * 1ms)
-  exposure = kit.driver.white?.exposure else panic("there's a white reference")
+  var kit = scan_rig(limit * 1ms)
+  exposure = kit.white().exposure
   steady = turns.flat_map(turn => Turn { ..turn, warmer: none }.steps())
   run = play(edit kit, [Step.change(:move_to(i32(25_000 + warmer)))] + steady)
 
@@ -124,7 +120,7 @@ test "whichever call fails, the scan fails with the light out, and the next one 
     :change(:gray(1.3)),
     :ready,
   ]
-  start = small_rig()
+  start = scan_rig()
   var healthy = copy start
   expect play(edit healthy, steps).lightings == 3
 

@@ -1,11 +1,8 @@
 import spectrometer { Refusal }
-import spectrometer/instrument { Instrument }
-import ./script { count_near }
-import ./rig { Rig, gaps, ready_rig }
+import ./rig { count_near, gaps, ready_rig }
 
 test "a blown lamp gives no curve, and the reference is still good once it shines again" {
-  var kit = Rig.new()
-  kit.take_white()
+  var kit = ready_rig()
   kit.bench.brightness = 0.0
   expect kit.measure_root() fails Refusal.root_too_dark
   expect kit.is_dark()
@@ -27,15 +24,11 @@ test "a refused reference leaves the old one in use, even if the lamp has dimmed
 }
 
 test "a sample that reflects 1% is refused, and one that reflects 3% is measured" {
-  var kit = Rig.new()
-  kit.take_white()
-  kit.bench.place(_ => 0.01)
-  with Instrument = edit kit.bench { expect kit.driver.measure() fails Refusal.root_too_dark }
+  var kit = ready_rig()
+  expect kit.measure(_ => 0.01) fails Refusal.root_too_dark
   expect kit.is_dark()
 
-  kit.bench.place(_ => 0.03)
-  curve = with Instrument = edit kit.bench { kit.driver.measure() }
-  expect curve.reflectance.count(point => point is some(number) and 250 <= number <= 350) == 256
+  expect count_near(kit.measure(_ => 0.03).reflectance, 300, 50) == 256
 }
 
 expect "{Refusal.root_too_dark}".contains("check the lamp, and that a root covers the window")

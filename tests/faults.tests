@@ -1,7 +1,6 @@
 import spectrometer { Refusal, Settings }
-import spectrometer/instrument { Fault, Hardware, Instrument, Temperature }
-import spectrometer/simulator
-import ./rig { Rig }
+import spectrometer/instrument { Fault, Instrument, Temperature }
+import ./rig { Rig, ready_rig, row_of }
 
 // The ways that a call can be refused while the lamp is lit.
 type Mishap = glossy_root | glinting_tile | dim_lamp | glaring_lamp
@@ -9,8 +8,7 @@ type Mishap = glossy_root | glinting_tile | dim_lamp | glaring_lamp
 fn run_into(edit kit: Rig, mishap: Mishap) {
   match mishap {
     :glossy_root => {
-      kit.bench.place(_ => 2.5)
-      _ = with Instrument = edit kit.bench { kit.driver.measure() }
+      _ = kit.measure(_ => 2.5)
       return
     }
     :glinting_tile => kit.bench.glint_every = 3
@@ -22,8 +20,7 @@ fn run_into(edit kit: Rig, mishap: Mishap) {
 }
 
 test "a lamp that misses its command after a refusal is told again" {
-  var kit = Rig.new()
-  kit.take_white()
+  var kit = ready_rig()
   call = kit.bench.calls + 28  // This puts the lamp out after the last spare frame.
   kit.bench.failing_calls = [call]
   expect run_into(edit kit, :glossy_root) fails Fault { code: call }
@@ -32,8 +29,7 @@ test "a lamp that misses its command after a refusal is told again" {
 
 test "whichever call fails around a refusal, the fault is reported and the light goes out" {
   mishap = each(Mishap.all)
-  var start = Rig.new(Settings { spare_frames: 2 }, Hardware { ..simulator.hardware, pixels: 8 })
-  start.take_white()
+  var start = ready_rig(Settings { spare_frames: 2 }, row_of(8))
   var healthy = copy start
   expect run_into(edit healthy, mishap) fails Refusal
   expect healthy.is_dark() and healthy.bench.lamp_time > start.bench.lamp_time
@@ -73,8 +69,7 @@ BrokenThermometer is Instrument {
 }
 
 test "it goes out even if the thermometer has failed by then" {
-  var kit = Rig.new()
-  kit.take_white()
+  var kit = ready_rig()
   with Instrument = edit kit.bench {
     Instrument.set_lamp(:on)
     Instrument.set_shutter(:open)

@@ -1,14 +1,9 @@
 import spectrometer { Refusal, Settings }
-import spectrometer/instrument { Fault, Hardware }
-import spectrometer/simulator
-import ./rig { Rig, gaps }
+import spectrometer/instrument { Fault }
+import ./rig { Rig, gaps, noiseless_rig, row_of }
 
-fn small_rig() -> Rig {
-  var kit =
-    Rig.new(Settings { frames: 4, dark_readings: 3 }, Hardware { ..simulator.hardware, pixels: 40 })
-  kit.bench.noise = 0.0
-  kit.take_white()
-  kit
+fn day_rig() -> Rig {
+  noiseless_rig(Settings { frames: 4, dark_readings: 3 }, row_of(40))
 }
 
 // The root needs a dark reading of its own.
@@ -20,7 +15,7 @@ fn white_then_root(edit kit: Rig) -> F64 {
 }
 
 test "whichever call fails, the fault is reported, the lamp is off, and trying again works" {
-  start = small_rig()
+  start = day_rig()
   var healthy = copy start
   _ = white_then_root(edit healthy)
 
@@ -49,7 +44,7 @@ type Event =
   | stick(Bool)
 
 test "through any day, a root gets a true curve exactly when it should" (events: List<Event>) {
-  var kit = small_rig()
+  var kit = day_rig()
   var white_time = kit.bench.clock, white_temperature = 25_000, is_mapped = false
   for event in events {
     match event {
@@ -90,7 +85,7 @@ test "through any day, a root gets a true curve exactly when it should" (events:
 }
 
 test "a dark reading that's reused in the heat stays within the budget" {
-  var kit = small_rig()
+  var kit = day_rig()
   kit.bench.sensor_temperature = 45_600
   kit.take_white()
   kit.bench.sensor_temperature += each(200, 250, -250)

@@ -3,7 +3,7 @@
 import spectrometer { Settings }
 import spectrometer/instrument { Hardware, Instrument, Shutter }
 import spectrometer/simulator
-import ./rig { Rig, gaps }
+import ./rig { Rig, gaps, row_of }
 
 test "a glint in every sixth frame doesn't keep a tile from being read, wherever it falls" {
   var kit = Rig.new(), frame = List.filled(256, u16(0))
@@ -40,8 +40,7 @@ test "nor do any bursts of glints that an average has the spare frames for" {
   // The shortest period puts 8 glints or fewer in any 24 frames.
   (burst, shortest_period) = each((1, 3), (2, 6), (3, 11), (4, 12), (6, 22), (8, 24))
   period = shortest_period + each(0..6)
-  var kit =
-    Rig.new(Settings { frames: 16, spare_frames: 8 }, Hardware { ..simulator.hardware, pixels: 8 })
+  var kit = Rig.new(Settings { frames: 16, spare_frames: 8 }, row_of(8))
 
   // The search may start from an earlier exposure that's too long, right or too short.
   if each(none, some(0.1), some(1.0), some(10.0)) is some(earlier) {
@@ -74,7 +73,7 @@ test "at any level and temperature, a stuck pixel costs just its own point and a
   start.bench.brightness = each(0.2, 1.0)
   var healthy = copy start
   healthy.take_white()
-  exposure = healthy.driver.white?.exposure else panic("there's a white reference")
+  exposure = healthy.white().exposure
 
   for level in 0..=65_000 by 2500 {
     var kit = copy start

@@ -1,8 +1,7 @@
 import spectrometer { Refusal, Settings }
 import spectrometer/instrument { Hardware, Instrument }
 import spectrometer/simulator { Defect }
-import ./script { count_near }
-import ./rig { Rig, gaps, ready_rig }
+import ./rig { Rig, count_near, gaps, ready_rig, row_of }
 
 test "a root's curve is within half a percent of the truth, despite bad pixels and glints" {
   var kit = Rig.new()
@@ -20,7 +19,7 @@ test "a pixel that gets under 1/64 of the range from the tile has no number" {
   var kit = Rig.new()
   kit.bench.place(wavelength => ((wavelength - 400.0) / 300.0).clamp(0.0, 1.0))
   with Instrument = edit kit.bench { kit.driver.take_white() }
-  white = kit.driver.white else panic("there's a white reference")
+  white = kit.white()
   expect white.map.all(pixel => pixel is :working)
 
   faint = gaps(kit.measure_root())
@@ -29,8 +28,7 @@ test "a pixel that gets under 1/64 of the range from the tile has no number" {
 }
 
 test "a curve has the root's own temperature, and the reference's exposure" {
-  var kit = Rig.new()
-  kit.take_white()
+  var kit = ready_rig()
   kit.bench.sensor_temperature = each(25_200, 23_500)
   curve = kit.measure_root()
   expect curve.temperature == kit.bench.sensor_temperature
@@ -40,8 +38,7 @@ test "a curve has the root's own temperature, and the reference's exposure" {
 test "other widths and bit depths work too" {
   pixels = each(1, 2, 37)
   var kit =
-    Rig.new(hardware: Hardware { ..simulator.hardware, pixels, saturation: each(4095, 65_535) })
-  kit.take_white()
+    ready_rig(hardware: Hardware { ..simulator.hardware, pixels, saturation: each(4095, 65_535) })
   curve = kit.measure_root()
   expect curve.reflectance.size == pixels and gaps(curve).is_empty()
   expect kit.worst_error(curve) < 50.0
@@ -49,14 +46,12 @@ test "other widths and bit depths work too" {
 
 test "a healthy sensor has no gaps, unless its row is so short that the lamp's slope looks dead" {
   pixels = each(15..=64)
-  var kit = Rig.new(hardware: Hardware { ..simulator.hardware, pixels })
-  kit.take_white()
+  var kit = ready_rig(hardware: row_of(pixels))
   expect gaps(kit.measure_root()) == if pixels == 15 { [0] } else { List<Int>() }
 }
 
 test "a root costs one warmup and 17 frames of lamp time, even if it needs a dark reading" {
-  var kit = Rig.new()
-  kit.take_white()
+  var kit = ready_rig()
   kit.bench.sensor_temperature += each(0, 1000)
   before = kit.bench.lamp_time
   curve = kit.measure_root()
@@ -65,11 +60,10 @@ test "a root costs one warmup and 17 frames of lamp time, even if it needs a dar
 
 test "the tile, a root and its dark reading each get as many frames as the settings say" {
   frames = each(1, 5, 40)
-  var kit = Rig.new(Settings { frames })
-  kit.take_white()
+  var kit = ready_rig(Settings { frames })
   before = kit.bench.lamp_time
   kit.take_white()
-  exposure = kit.driver.white?.exposure else panic("there's a white reference")
+  exposure = kit.white().exposure
 
   // That's the survey's leftover, one probe, and the average with its own leftover.
   expect kit.bench.lamp_time - before == 1500ms + 20us + (frames + 2) * exposure
@@ -85,9 +79,8 @@ test "the tile, a root and its dark reading each get as many frames as the setti
 
 test "a saturated root is given just as many spare frames as the settings say, in each try" {
   spare_frames = each(0, 3, 20)
-  var kit = Rig.new(Settings { spare_frames })
-  kit.take_white()
-  exposure = kit.driver.white?.exposure else panic("there's a white reference")
+  var kit = ready_rig(Settings { spare_frames })
+  exposure = kit.white().exposure
   before = kit.bench.lamp_time
   kit.bench.glint_every = 1
   expect kit.measure_root() fails Refusal.saturated
@@ -107,8 +100,7 @@ fn needs_a_dark(edit kit: Rig, temperature: i32) -> Bool {
 }
 
 test "dark current is tracked as the day warms, and old readings are reused as it cools" {
-  var kit = Rig.new(Settings { max_white_drift: 30_000 })
-  kit.take_white()
+  var kit = ready_rig(Settings { max_white_drift: 30_000 })
   expect not needs_a_dark(edit kit, 25_250)
   expect needs_a_dark(edit kit, 40_000)
   expect needs_a_dark(edit kit, 52_000)
@@ -127,8 +119,7 @@ test "a quarter of a degree takes a new dark reading only in the heat, and that'
 }
 
 test "a fresh reference leaves only its own dark reading" {
-  var kit = Rig.new()
-  kit.take_white()
+  var kit = ready_rig()
   kit.bench.sensor_temperature = 26_000
   kit.take_white()
   expect not needs_a_dark(edit kit, 26_000)
@@ -137,8 +128,7 @@ test "a fresh reference leaves only its own dark reading" {
 
 test "the table keeps just as many dark readings as the settings say" {
   dark_readings = each(1, 2, 3)
-  var kit = Rig.new(Settings { dark_readings })
-  kit.take_white()
+  var kit = ready_rig(Settings { dark_readings })
   expect needs_a_dark(edit kit, 25_500)
   expect needs_a_dark(edit kit, 25_000) == (dark_readings < 2)
   expect needs_a_dark(edit kit, 26_000)
@@ -147,8 +137,7 @@ test "the table keeps just as many dark readings as the settings say" {
 
 test "a dark reading is reused just as far away as the settings say" {
   max_dark_drift = each(0, 100, 600)
-  var kit = Rig.new(Settings { max_dark_drift })
-  kit.take_white()
+  var kit = ready_rig(Settings { max_dark_drift })
   expect not needs_a_dark(edit kit, i32(25_000 + max_dark_drift))
   expect needs_a_dark(edit kit, i32(25_001 + max_dark_drift))
 }
@@ -185,9 +174,8 @@ test "a reference that's refused for its temperature is good again once that com
 }
 
 test "a reference that expires during the frames is refused" {
-  var kit = Rig.new()
-  kit.take_white()
-  white = kit.driver.white else panic("there's a white reference")
+  var kit = ready_rig()
+  white = kit.white()
   last_start = white.taken_at + 10m - 1500ms - 17 * white.exposure
   late = each(0us, 1us)
   kit.bench.pass_time(last_start + late - kit.bench.clock)
@@ -199,16 +187,14 @@ test "a reference that expires during the frames is refused" {
 }
 
 test "so is one whose temperature is left behind during the frames" {
-  var kit = Rig.new()
-  kit.take_white()
+  var kit = ready_rig()
   kit.bench.sensor_temperature += 1990
   kit.bench.warming_per_frame = 1
   expect kit.measure_root() fails Refusal.needs_white(:temperature_changed)
 }
 
 test "a pixel that sticks high stops measurements until a new reference maps it" {
-  var kit = Rig.new()
-  kit.take_white()
+  var kit = ready_rig()
   kit.bench.defects[30] = :stuck(65_000)
   expect kit.measure_root() fails Refusal.saturated
   kit.take_white()
@@ -227,8 +213,7 @@ test "a pixel that recovers isn't corrected by a dark reading from when it was s
 }
 
 test "nor is one that stuck and recovered between two references, and so was never mapped" {
-  var kit = Rig.new(Settings { dark_readings: each(1, 2, 16) })
-  kit.take_white()
+  var kit = ready_rig(Settings { dark_readings: each(1, 2, 16) })
   kit.bench.defects[30] = :stuck(each(0, 20_000))
   for temperature in [i32(26_000), 26_500] {
     kit.bench.sensor_temperature = temperature
@@ -258,8 +243,7 @@ test "nor are pixels whose defect a reference missed, once they've recovered" {
 }
 
 test "the lamp isn't lit for a reference that would expire during the warmup" {
-  var kit = Rig.new()
-  kit.take_white()
+  var kit = ready_rig()
   before = kit.bench.lamp_time
   kit.bench.pass_time(10m - 1s)
   expect kit.measure_root() fails Refusal.needs_white(:too_old)

@@ -1,8 +1,8 @@
 // A tile or a root whose frames don't agree, as it moved or one was blank.
 
 import spectrometer { Refusal }
-import ./script { count_near, play, spot_after_each }
-import ./rig { Rig, gaps, ready_rig }
+import ./rig { Rig, count_near, gaps, ready_rig }
+import ./script { play, spot_after_each }
 
 test "a root that's lifted during its frames is refused" {
   var kit = ready_rig()

@@ -1,5 +1,5 @@
-import spectrometer { Curve, Driver, Settings, WhiteNeed }
-import spectrometer/instrument { Hardware, Instrument }
+import spectrometer { Curve, Driver, Settings, White, WhiteNeed }
+import spectrometer/instrument { Hardware, Instrument, Temperature }
 import spectrometer/simulator { Bench, Simulator }
 import ./meddler { Meddler, Upsets }
 
@@ -10,10 +10,33 @@ pub fn Rig.new(settings: Settings = Settings {}, hardware: Hardware = simulator.
   Rig { driver: Driver.new(hardware, settings), bench: Simulator.new(hardware) }
 }
 
+// The simulator's usual sensor, with a row of another width.
+pub fn row_of(pixels: Size) -> Hardware { Hardware { ..simulator.hardware, pixels } }
+
 // It has just taken a white reference.
-pub fn ready_rig(settings: Settings = Settings {}) -> Rig {
-  var kit = Rig.new(settings)
+pub fn ready_rig(settings: Settings = Settings {}, hardware: Hardware = simulator.hardware) -> Rig {
+  var kit = Rig.new(settings, hardware)
   kit.take_white()
+  kit
+}
+
+// So has this, on an instrument with no noise.
+pub fn noiseless_rig(settings: Settings, hardware: Hardware) -> Rig {
+  var kit = Rig.new(settings, hardware)
+  kit.bench.noise = 0.0
+  kit.take_white()
+  kit
+}
+
+// Its lamp is the dimmest that README.md promises anything of. It has no reference yet.
+pub fn dim_rig(
+  temperature: Temperature,
+  settings: Settings = Settings {},
+  hardware: Hardware = simulator.hardware,
+) -> Rig {
+  var kit = Rig.new(settings, hardware)
+  kit.bench.brightness = 0.05
+  kit.bench.sensor_temperature = temperature
   kit
 }
 
@@ -28,6 +51,8 @@ pub fn Rig.take_white(edit self) {
     with Instrument = edit wrapper { @driver.take_white() }
   }
 }
+
+pub fn Rig.white(self) -> White { @driver.white else panic("there's a white reference") }
 
 pub fn Rig.white_need(edit self) -> WhiteNeed? {
   with Instrument = edit @bench { @driver.white_need() }
@@ -59,4 +84,12 @@ pub fn Rig.worst_error(self, curve: Curve, carotene: F64 = 0.8) -> F64 {
 
 pub fn gaps(curve: Curve) -> List<Int> {
   List.filled_by(curve.reflectance.size, i => Int(i)).filter(i => curve.reflectance[i] is none)
+}
+
+pub fn is_near(point: Int?, wanted: Int, margin: Int) -> Bool {
+  point is some(number) and (number - wanted).abs() <= margin
+}
+
+pub fn count_near(points: [Int?], wanted: Int, margin: Int) -> Int {
+  points.count(point => is_near(point, wanted, margin))
 }

@@ -2,8 +2,8 @@ import spectrometer { Curve, Refusal, Settings }
 import spectrometer/instrument { Fault, Instrument }
 import spectrometer/operator { Operator }
 import ./change { Change }
-import ./script { Step, count_near, is_near, play, spot_after_each }
-import ./rig { Rig, gaps, ready_rig }
+import ./rig { Rig, count_near, dim_rig, gaps, is_near, ready_rig }
+import ./script { Step, play, spot_after_each }
 
 test "five spots share one warmup, even if they need a new dark reading, and are summed up" {
   var kit = ready_rig()
@@ -121,9 +121,7 @@ test "if every pixel sticks, each spot is refused for that, whatever the caller 
 }
 
 test "a dark reading that's only wanted for accuracy costs no warmup either" {
-  var kit = Rig.new(Settings { dark_readings: each(1, 16) })
-  kit.bench.brightness = 0.05
-  kit.bench.sensor_temperature = 55_000
+  var kit = dim_rig(55_000, Settings { dark_readings: each(1, 16) })
   kit.take_white()
   run = play(edit kit, [:change(:move_to(54_800)), :ready, :ready, :ready])
   expect run.lightings == 1
@@ -146,7 +144,7 @@ test "a spot that can't have a dark reading is refused before the lamp is lit" {
 
 test "the lamp isn't lit if the dark reading has used up the reference's time" {
   var kit = ready_rig()
-  white = kit.driver.white else panic("there's a white reference")
+  white = kit.white()
   kit.bench.pass_time(white.taken_at + 10m - 1500ms - 20 * white.exposure - kit.bench.clock)
   run = play(edit kit, [:change(:move_to(26_000)), :ready])
   expect run.questions.size == 1 and run.scan.ending == :needs_white(:too_old)

@@ -77,11 +77,3 @@ pub fn Run.refusals(self) -> List<Refusal?> {
 pub fn Run.told(self) -> List<Refusal?> { @questions.map(progress => progress.refusal) }
 
 pub fn Run.summary(self) -> Summary { @scan.summary else panic("no spot got a curve") }
-
-pub fn is_near(point: Int?, wanted: Int, margin: Int) -> Bool {
-  point is some(number) and (number - wanted).abs() <= margin
-}
-
-pub fn count_near(points: [Int?], wanted: Int, margin: Int) -> Int {
-  points.count(point => is_near(point, wanted, margin))
-}

@@ -1,11 +1,11 @@
 // A root that runs out of spare frames, and is tried again at half the exposure.
 
-import spectrometer { Curve, Driver, Refusal, Settings }
+import spectrometer { Driver, Refusal, Settings }
 import spectrometer/instrument { Fault, Hardware }
 import spectrometer/simulator
 import ./change { Change }
-import ./script { count_near, is_near, play, spot_after_each }
-import ./rig { Rig, gaps, ready_rig }
+import ./rig { Rig, count_near, gaps, is_near, ready_rig }
+import ./script { play, spot_after_each }
 
 test "a glossy root gets its curve on one lighting, and the next starts at the full exposure" {
   start = ready_rig()
@@ -105,7 +105,7 @@ test "an odd exposure is scaled by the exact ratio, and not by two" {
 
 test "a reference that goes stale during the second try is refused" {
   var kit = ready_rig()
-  white = kit.driver.white else panic("there's a white reference")
+  white = kit.white()
   if each(false, true) {
     kit.bench.pass_time(white.taken_at + 10m - 1800ms - kit.bench.clock)
     expect kit.measure(_ => 1.3) fails Refusal.needs_white(:too_old)

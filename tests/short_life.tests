@@ -1,14 +1,13 @@
 // A white reference has to last for at least one root.
 
 import spectrometer { Refusal, Settings }
-import spectrometer/instrument { Instrument }
 import ./rig { Rig }
 
 test "a reference of 20,000 frames is refused before it burns the lamp" {
   var kit = Rig.new(Settings { frames: 20_000 })
   expect kit.take_white() fails Refusal.white_cannot_last
   expect kit.bench.lamp_time < 3s and kit.is_dark()
-  with Instrument = edit kit.bench { expect kit.driver.white_need() == :missing }
+  expect kit.white_need() == :missing
 }
 
 test "a reference that may be 2 s old is refused, and one that may be 3 s old lasts for a root" {
@@ -25,12 +24,12 @@ test "it's refused just when `white_need` would call it too old, to the microsec
   roomy.bench.glint_every = each(0, 5)
   bench = roomy.bench
   roomy.take_white()
-  white = roomy.driver.white else panic("there's a white reference")
+  white = roomy.white()
   age = roomy.bench.clock + 1500ms + frames * white.exposure - white.taken_at
 
   var enough = Rig { ..Rig.new(Settings { frames, max_white_age: age }), bench }
   enough.take_white()
-  with Instrument = edit enough.bench { expect enough.driver.white_need() is none }
+  expect enough.white_need() is none
 
   var short = Rig { ..Rig.new(Settings { frames, max_white_age: age - 1us }), bench }
   expect short.take_white() fails Refusal.white_cannot_last

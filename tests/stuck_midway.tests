@@ -5,8 +5,8 @@ import spectrometer { Curve, Refusal, Settings }
 import spectrometer/instrument { Hardware }
 import spectrometer/simulator
 import ./meddler { Upset }
-import ./script { count_near, play }
-import ./rig { Rig, gaps, ready_rig }
+import ./rig { Rig, count_near, gaps, ready_rig, row_of }
+import ./script { play }
 
 test "a pixel that sticks after any frame of a reference has no number in later calls" {
   (pixel, level) = each((25, 9000), (25, 5000), (136, 25_000))
@@ -80,12 +80,12 @@ test "wherever a pixel sticks in any call, it alone lacks a number in the next" 
   is_low: Bool,
 ) {
   settings = Settings { frames: 4, spare_frames: 1 }
-  var start = Rig.new(settings, Hardware { ..simulator.hardware, pixels: 40 })
+  var start = Rig.new(settings, row_of(40))
   start.bench.noise = 0.0
   start.bench.brightness = lamp.brightness
   start.bench.sensor_temperature = i32(1000 * degrees)
   start.take_white()
-  white = start.driver.white else panic("there's a white reference")
+  white = start.white()
 
   // README.md says that a pixel may be missed if it sticks this near its healthy dark level.
   healthy = Int(white.dark[pixel]) / 256
@@ -111,7 +111,7 @@ test "wherever a pixel sticks in any call, it alone lacks a number in the next" 
 }
 
 test "a spike, a blank frame or a jump in temperature in the survey costs no healthy pixel" {
-  var kit = Rig.new(hardware: Hardware { ..simulator.hardware, pixels: 40 })
+  var kit = Rig.new(hardware: row_of(40))
   (brightness, start, survey_frames) = each((1.0, i32(25_000), 6), (0.05, i32(53_000), 8))
   kit.bench.brightness = brightness
   kit.bench.sensor_temperature = start

@@ -1,13 +1,12 @@
 // A pixel that sticks after the white reference, and so isn't in its map.
 
-import spectrometer { Drift, Refusal, Settings }
-import spectrometer/instrument { Exposure, Hardware, Instrument, Lamp, Temperature }
+import spectrometer { Refusal, Settings }
+import spectrometer/instrument { Exposure, Instrument, Lamp, Temperature }
 import spectrometer/simulator { Bench }
-import ./rig { Rig, gaps }
+import ./rig { Rig, dim_rig, gaps, ready_rig, row_of }
 
 test "a pixel that sticks has no number from the first root on, and costs no lamp time" {
-  var kit = Rig.new()
-  kit.take_white()
+  var kit = ready_rig()
   kit.bench.defects[25] = :stuck(each(9000, 0, 30_000))
   for _ in 0..2 {
     before = kit.bench.lamp_time
@@ -18,8 +17,7 @@ test "a pixel that sticks has no number from the first root on, and costs no lam
 }
 
 test "at saturation it stops measurements until a new reference, even if it had no number" {
-  var kit = Rig.new()
-  kit.take_white()
+  var kit = ready_rig()
   if each(false, true) {
     kit.bench.defects[25] = :stuck(9000)
     _ = kit.measure_root()
@@ -32,8 +30,7 @@ test "at saturation it stops measurements until a new reference, even if it had 
 }
 
 test "once it recovers, a dark reading from when it was stuck doesn't give it a wrong number" {
-  var kit = Rig.new()
-  kit.take_white()
+  var kit = ready_rig()
   kit.bench.defects[25] = :stuck(9000)
   kit.bench.sensor_temperature = 25_500
   expect gaps(kit.measure_root()) == [25]
@@ -44,8 +41,7 @@ test "once it recovers, a dark reading from when it was stuck doesn't give it a 
 }
 
 test "a root is refused if every pixel has stuck, but not if one still works" {
-  var kit = Rig.new()
-  kit.take_white()
+  var kit = ready_rig()
   level = each(u16(9000), 0)
   for pixel in 0..256 { kit.bench.defects[pixel] = :stuck(level) }
   expect kit.measure_root() fails Refusal.no_usable_pixels
@@ -66,8 +62,7 @@ type Events = List<Event> where it.size <= 12
 test "whenever pixels stick and recover, no number is wrong and only they lack one" (
   events: Events,
 ) {
-  var kit =
-    Rig.new(Settings { frames: 2, dark_readings: 3 }, Hardware { ..simulator.hardware, pixels: 40 })
+  var kit = Rig.new(Settings { frames: 2, dark_readings: 3 }, row_of(40))
   start = each(i32(10_000), 25_000, 38_000)
   kit.bench.sensor_temperature = start
   kit.bench.noise = 0.0
@@ -103,7 +98,7 @@ test "a healthy pixel keeps its number, however far the settings let the tempera
     max_dark_drift: each(0, 250, Int.max_value()),
   }
 
-  var kit = Rig.new(settings, Hardware { ..simulator.hardware, pixels: 40 })
+  var kit = Rig.new(settings, row_of(40))
   (brightness, coolest, warmest) = each((1.0, -5, 55), (0.05, 10, 40), (0.05, 53, 55))
   kit.bench.brightness = brightness
   kit.bench.sensor_temperature = i32(1000 * each(coolest, warmest))
@@ -114,16 +109,9 @@ test "a healthy pixel keeps its number, however far the settings let the tempera
   }
 }
 
-fn hot_and_dim(max_dark_drift: Drift) -> Rig {
-  var kit = Rig.new(Settings { max_dark_drift, max_white_drift: 5000 })
-  kit.bench.brightness = 0.05
-  kit.bench.sensor_temperature = 53_000
-  kit
-}
-
 test "and however fast they let it change, where dark current is at its highest" {
   (per_frame, max_dark_drift) = each((14, 250), (25, 1000))
-  var kit = hot_and_dim(max_dark_drift)
+  var kit = dim_rig(53_000, Settings { max_dark_drift, max_white_drift: 5000 })
   kit.bench.warming_per_frame = i32(per_frame * each(1, -1))
   kit.take_white()
   curve = if each(false, true) { kit.measure(_ => 1.8) } else { kit.measure_root() }
@@ -149,7 +137,8 @@ DarkWarming is Instrument {
 
 test "a change that's too fast for lit frames to agree still costs no pixel in the dark" {
   per_frame = each(i32(50), -50)
-  var throughout = hot_and_dim(1000), kit = hot_and_dim(1000)
+  var kit = dim_rig(53_000, Settings { max_dark_drift: 1000, max_white_drift: 5000 })
+  var throughout = copy kit
   throughout.bench.warming_per_frame = per_frame
   expect throughout.take_white() fails Refusal.unsteady_light
 
@@ -164,14 +153,13 @@ test "a change that's too fast for lit frames to agree still costs no pixel in t
 }
 
 test "one cosmic ray in the frames after a root's doesn't pass for a stuck pixel" {
-  var kit = Rig.new()
-  kit.take_white()
+  var kit = ready_rig()
   kit.upsets[each(18..=20)] = :spike(25, 60_000)
   expect gaps(kit.measure(_ => 1.0)).is_empty()
 }
 
 test "a stuck pixel is only missed near its own dark level, even in heat and dim light" {
-  var start = Rig.new(Settings { frames: 2 }, Hardware { ..simulator.hardware, pixels: 20 })
+  var start = Rig.new(Settings { frames: 2 }, row_of(20))
   start.bench.brightness = each(0.05, 1.0, 800.0)
   start.bench.sensor_temperature = each(10_000, 40_000, 53_000)
   start.take_white()
@@ -203,12 +191,12 @@ fn dark_level(start: Rig, pixel: Size, exposure: Exposure) -> Int {
 }
 
 test "a second try misses no more, whether the pixel is stuck now or was in the dark reading" {
-  var start = Rig.new(Settings { frames: 2 }, Hardware { ..simulator.hardware, pixels: 20 })
+  var start = Rig.new(Settings { frames: 2 }, row_of(20))
   start.bench.brightness = each(0.05, 1.0, 300.0)
   start.bench.sensor_temperature = each(10_000, 40_000, 53_000)
   start.take_white()
   start.bench.sensor_temperature += each(0, 250, 2000, -2000)
-  exposure = start.driver.white?.exposure else panic("there's a white reference")
+  exposure = start.white().exposure
   (pixel, has_recovered) = (each(0, 3), each(false, true))
   dark = dark_level(start, pixel, if has_recovered { exposure / 2 } else { exposure })
   for level in 0..65_000 by 1000 {
