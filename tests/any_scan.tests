@@ -1,9 +1,9 @@
 // Scans with generated scripts, and with a fault at each call.
 
 import spectrometer { Ending, Refusal, Settings }
-import spectrometer/instrument { Fault, Instrument }
+import spectrometer/instrument { Instrument }
 import spectrometer/operator { Operator }
-import ./rig { Rig, is_near, noiseless_rig, row_of }
+import ./rig { Rig, fail_each_call, is_near, noiseless_rig, row_of }
 import ./script { Step, play }
 
 // A saturated try takes three frames here, as a good one does.
@@ -124,11 +124,8 @@ test "whichever call fails, the scan fails with the light out, and the next one 
   var healthy = copy start
   expect play(edit healthy, steps).lightings == 3
 
-  for call in start.bench.calls + 1..=healthy.bench.calls {
-    var kit = copy start
-    kit.bench.failing_calls = [call]
-    expect play(edit kit, steps) fails Fault { code: call }
-    expect kit.is_dark()
+  var faulted = fail_each_call(start, healthy, kit => play(edit kit, steps))
+  for edit kit in faulted {
     expect play(edit kit, steps).refusals() == [none, :saturated, none, none, none, none]
   }
 }

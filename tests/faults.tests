@@ -1,6 +1,6 @@
 import spectrometer { Refusal, Settings }
 import spectrometer/instrument { Fault, Instrument, Temperature }
-import ./rig { Rig, ready_rig, row_of }
+import ./rig { Rig, fail_each_call, ready_rig, row_of }
 
 // The ways that a call can be refused while the lamp is lit.
 type Mishap = glossy_root | glinting_tile | dim_lamp | glaring_lamp
@@ -34,12 +34,7 @@ test "whichever call fails around a refusal, the fault is reported and the light
   expect run_into(edit healthy, mishap) fails Refusal
   expect healthy.is_dark() and healthy.bench.lamp_time > start.bench.lamp_time
 
-  for call in start.bench.calls + 1..=healthy.bench.calls {
-    var kit = copy start
-    kit.bench.failing_calls = [call]
-    expect run_into(edit kit, mishap) fails Fault { code: call }
-    expect kit.is_dark()
-  }
+  _ = fail_each_call(start, healthy, kit => run_into(edit kit, mishap))
 }
 
 test "a lamp that wouldn't obey goes out at the next measurement, even one that's refused" {

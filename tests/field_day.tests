@@ -1,6 +1,5 @@
 import spectrometer { Refusal, Settings }
-import spectrometer/instrument { Fault }
-import ./rig { Rig, gaps, noiseless_rig, row_of }
+import ./rig { Rig, fail_each_call, gaps, noiseless_rig, row_of }
 
 fn day_rig() -> Rig {
   noiseless_rig(Settings { frames: 4, dark_readings: 3 }, row_of(40))
@@ -19,13 +18,8 @@ test "whichever call fails, the fault is reported, the lamp is off, and trying a
   var healthy = copy start
   _ = white_then_root(edit healthy)
 
-  for call in start.bench.calls + 1..=healthy.bench.calls {
-    var kit = copy start
-    kit.bench.failing_calls = [call]
-    expect white_then_root(edit kit) fails Fault { code: call }
-    expect kit.bench.lamp == :off and kit.bench.shutter == :closed
-    expect white_then_root(edit kit) < 5.0
-  }
+  var faulted = fail_each_call(start, healthy, white_then_root)
+  for edit kit in faulted { expect white_then_root(edit kit) < 5.0 }
 }
 
 // In ten-thousandths. Whole counts and the last of the warmup account for 5. A dark reading that's

@@ -1,5 +1,5 @@
-import spectrometer { Curve, Driver, Settings, White, WhiteNeed }
-import spectrometer/instrument { Hardware, Instrument, Temperature }
+import spectrometer { Curve, Driver, Refusal, Settings, White, WhiteNeed }
+import spectrometer/instrument { Fault, Hardware, Instrument, Temperature }
 import spectrometer/simulator { Bench, Simulator }
 import ./meddler { Meddler, Upsets }
 
@@ -69,6 +69,26 @@ pub fn Rig.measure(edit self, reflectance: fn(F64) -> F64) -> Curve {
 }
 
 pub fn Rig.is_dark(self) -> Bool { @bench.lamp == :off and @bench.shutter == :closed }
+
+// Does the work once for each of the instrument's calls that took `start` to `healthy`, with a
+// fault in that call. The fault has to be reported, and the light put out. Returns the rigs that it
+// left.
+pub fn fail_each_call<T: Owned>(
+  start: Rig,
+  healthy: Rig,
+  work: fn(edit Rig) -> T fails Fault | Refusal,
+) -> List<Rig> {
+  var faulted = List<Rig>()
+  for call in start.bench.calls + 1..=healthy.bench.calls {
+    var kit = copy start
+    kit.bench.failing_calls = [call]
+    expect work(edit kit) fails Fault { code: call }
+    expect kit.is_dark()
+    faulted.push(kit)
+  }
+
+  faulted
+}
 
 // How far a curve is from the root's true reflectance at its worst point, in ten-thousandths.
 pub fn Rig.worst_error(self, curve: Curve, carotene: F64 = 0.8) -> F64 {

@@ -1,10 +1,10 @@
 // A root that runs out of spare frames, and is tried again at half the exposure.
 
 import spectrometer { Driver, Refusal, Settings }
-import spectrometer/instrument { Fault, Hardware }
+import spectrometer/instrument { Hardware }
 import spectrometer/simulator
 import ./change { Change }
-import ./rig { Rig, count_near, gaps, is_near, ready_rig }
+import ./rig { Rig, count_near, fail_each_call, gaps, is_near, ready_rig }
 import ./script { play, spot_after_each }
 
 test "a glossy root gets its curve on one lighting, and the next starts at the full exposure" {
@@ -57,11 +57,8 @@ test "a fault in either try, or after them, puts the light out, and the root the
   var healthy = copy start
   _ = healthy.measure(_ => 1.3)
 
-  for call in start.bench.calls + 1..=healthy.bench.calls {
-    var kit = copy start
-    kit.bench.failing_calls = [call]
-    expect kit.measure(_ => 1.3) fails Fault { code: call }
-    expect kit.is_dark()
+  var faulted = fail_each_call(start, healthy, kit => kit.measure(_ => 1.3))
+  for edit kit in faulted {
     expect count_near(kit.measure(_ => 1.3).reflectance, 13_000, 100) == 256
   }
 }
