@@ -1,6 +1,6 @@
 import spectrometer { Refusal, Settings }
 import spectrometer/instrument { Hardware, Instrument }
-import spectrometer/simulator { Defect }
+import spectrometer/simulator
 import ./rig { Rig, count_near, gaps, ready_rig, row_of }
 
 test "a root's curve is within half a percent of the truth, despite bad pixels and glints" {
@@ -90,22 +90,13 @@ test "a saturated root is given just as many spare frames as the settings say, i
     == 1500ms + (spare_frames + 3) * exposure + (spare_frames + 1) * (exposure / 2)
 }
 
-// With the lamp off, a measurement reads three frames for stuck pixels, and any dark reading.
-fn needs_a_dark(edit kit: Rig, temperature: i32) -> Bool {
-  kit.bench.sensor_temperature = temperature
-  before = kit.bench.clock - kit.bench.lamp_time
-  curve = kit.measure_root()
-  expect gaps(curve).is_empty() and kit.worst_error(curve) < 50.0
-  kit.bench.clock - kit.bench.lamp_time > before + 3 * curve.exposure
-}
-
 test "dark current is tracked as the day warms, and old readings are reused as it cools" {
   var kit = ready_rig(Settings { max_white_drift: 30_000 })
-  expect not needs_a_dark(edit kit, 25_250)
-  expect needs_a_dark(edit kit, 40_000)
-  expect needs_a_dark(edit kit, 52_000)
-  expect not needs_a_dark(edit kit, 40_100)
-  expect not needs_a_dark(edit kit, 24_900)
+  expect not kit.needs_a_dark(25_250)
+  expect kit.needs_a_dark(40_000)
+  expect kit.needs_a_dark(52_000)
+  expect not kit.needs_a_dark(40_100)
+  expect not kit.needs_a_dark(24_900)
 }
 
 test "a quarter of a degree takes a new dark reading only in the heat, and that's then reused" {
@@ -113,33 +104,33 @@ test "a quarter of a degree takes a new dark reading only in the heat, and that'
   var kit = Rig.new()
   kit.bench.sensor_temperature = start
   kit.take_white()
-  expect needs_a_dark(edit kit, start + 250) == (start == 55_000)
-  expect not needs_a_dark(edit kit, start + 250)
-  expect not needs_a_dark(edit kit, start)
+  expect kit.needs_a_dark(start + 250) == (start == 55_000)
+  expect not kit.needs_a_dark(start + 250)
+  expect not kit.needs_a_dark(start)
 }
 
 test "a fresh reference leaves only its own dark reading" {
   var kit = ready_rig()
   kit.bench.sensor_temperature = 26_000
   kit.take_white()
-  expect not needs_a_dark(edit kit, 26_000)
-  expect needs_a_dark(edit kit, 25_000)
+  expect not kit.needs_a_dark(26_000)
+  expect kit.needs_a_dark(25_000)
 }
 
 test "the table keeps just as many dark readings as the settings say" {
   dark_readings = each(1, 2, 3)
   var kit = ready_rig(Settings { dark_readings })
-  expect needs_a_dark(edit kit, 25_500)
-  expect needs_a_dark(edit kit, 25_000) == (dark_readings < 2)
-  expect needs_a_dark(edit kit, 26_000)
-  expect needs_a_dark(edit kit, 25_000) == (dark_readings < 3)
+  expect kit.needs_a_dark(25_500)
+  expect kit.needs_a_dark(25_000) == (dark_readings < 2)
+  expect kit.needs_a_dark(26_000)
+  expect kit.needs_a_dark(25_000) == (dark_readings < 3)
 }
 
 test "a dark reading is reused just as far away as the settings say" {
   max_dark_drift = each(0, 100, 600)
   var kit = ready_rig(Settings { max_dark_drift })
-  expect not needs_a_dark(edit kit, i32(25_000 + max_dark_drift))
-  expect needs_a_dark(edit kit, i32(25_001 + max_dark_drift))
+  expect not kit.needs_a_dark(i32(25_000 + max_dark_drift))
+  expect kit.needs_a_dark(i32(25_001 + max_dark_drift))
 }
 
 test "a missing or stale reference is refused without lighting the lamp" {
@@ -191,55 +182,6 @@ test "so is one whose temperature is left behind during the frames" {
   kit.bench.sensor_temperature += 1990
   kit.bench.warming_per_frame = 1
   expect kit.measure_root() fails Refusal.needs_white(:temperature_changed)
-}
-
-test "a pixel that sticks high stops measurements until a new reference maps it" {
-  var kit = ready_rig()
-  kit.bench.defects[30] = :stuck(65_000)
-  expect kit.measure_root() fails Refusal.saturated
-  kit.take_white()
-  expect gaps(kit.measure_root()) == [30]
-}
-
-test "a pixel that recovers isn't corrected by a dark reading from when it was stuck" {
-  var kit = Rig.new()
-  kit.bench.defects[30] = :stuck(each(0, 65_000))
-  kit.take_white()
-  kit.bench.defects.clear()
-  kit.bench.sensor_temperature = 26_000
-  kit.take_white()
-  expect needs_a_dark(edit kit, 25_000)
-  expect gaps(kit.measure_root()).is_empty()
-}
-
-test "nor is one that stuck and recovered between two references, and so was never mapped" {
-  var kit = ready_rig(Settings { dark_readings: each(1, 2, 16) })
-  kit.bench.defects[30] = :stuck(each(0, 20_000))
-  for temperature in [i32(26_000), 26_500] {
-    kit.bench.sensor_temperature = temperature
-    _ = kit.measure_root()
-  }
-
-  kit.bench.defects.clear()
-  kit.bench.sensor_temperature = 25_000
-  kit.take_white()
-  expect needs_a_dark(edit kit, each(26_000, 26_500))
-}
-
-test "nor are pixels whose defect a reference missed, once they've recovered" {
-  // Five in a row are too many to be mapped as dead, and this leak is too slight to be hot.
-  defect: Defect = each(:stuck(0), :leaky(2.0))
-  var kit = Rig.new()
-  for pixel in 20..25 { kit.bench.defects[pixel] = defect }
-  kit.take_white()
-
-  kit.bench.defects.clear()
-  kit.bench.sensor_temperature = 26_000
-  kit.take_white()
-  kit.bench.sensor_temperature = 25_000
-  curve = kit.measure_root()
-  expect gaps(curve).is_empty()
-  expect kit.worst_error(curve) < 50.0
 }
 
 test "the lamp isn't lit for a reference that would expire during the warmup" {

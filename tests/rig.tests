@@ -68,6 +68,16 @@ pub fn Rig.measure(edit self, reflectance: fn(F64) -> F64) -> Curve {
   }
 }
 
+// Measures a root at this temperature, and says whether that took a dark reading. With the lamp
+// off, a measurement otherwise reads just three frames, for stuck pixels.
+pub fn Rig.needs_a_dark(edit self, temperature: Temperature) -> Bool {
+  @bench.sensor_temperature = temperature
+  before = @bench.clock - @bench.lamp_time
+  curve = @measure_root()
+  expect gaps(curve).is_empty() and @worst_error(curve) < 50.0
+  @bench.clock - @bench.lamp_time > before + 3 * curve.exposure
+}
+
 pub fn Rig.is_dark(self) -> Bool { @bench.lamp == :off and @bench.shutter == :closed }
 
 // Does the work once for each of the instrument's calls that took `start` to `healthy`, with a

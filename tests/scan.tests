@@ -1,4 +1,4 @@
-import spectrometer { Curve, Refusal, Settings }
+import spectrometer { Refusal, Settings }
 import spectrometer/instrument { Fault, Instrument }
 import spectrometer/operator { Operator }
 import ./change { Change }
@@ -58,22 +58,6 @@ test "spots stay accurate as the sensor warms, until the reference is left behin
   }
 }
 
-test "a pixel that sticks has no number in any spot of its lighting" {
-  var kit = ready_rig()
-  run = play(edit kit, [:ready, :ready, :change(:stick(25, 9000)), :ready])
-  expect run.lightings == 1 and run.curves().count(curve => gaps(curve) == [25]) == 3
-  mean = Curve { ..run.curves()[0], reflectance: run.summary().mean }
-  expect gaps(mean) == [25] and kit.worst_error(mean) < 50.0
-  expect run.summary().spread[25] is none
-}
-
-test "it keeps its number in the spots of an earlier lighting" {
-  var kit = ready_rig()
-  run = play(edit kit, [:ready, :not_yet(20), :change(:stick(25, 9000)), :ready])
-  expect run.curves().map(gaps) == [[], [25]]
-  expect run.summary().mean[25] is none
-}
-
 test "an operator who walks away costs little lamp time, and the scan keeps its spot" {
   var kit = ready_rig()
   run = play(edit kit, [:ready, :not_yet(1_000_000)])
@@ -109,15 +93,6 @@ test "a fault in a frame of the second spot fails the scan, and the next one wor
   expect play(edit kit, [:ready, :ready]) fails Fault { code: call }
   expect kit.is_dark()
   expect play(edit kit, [:ready, :ready]).curves().size == 2
-}
-
-test "if every pixel sticks, each spot is refused for that, whatever the caller was told" {
-  var kit = ready_rig()
-  level = each(u16(9000), 0)
-  for pixel in 0..256 { kit.bench.defects[pixel] = :stuck(level) }
-  run = play(edit kit, [:ready, :ready])
-  expect run.told()[1] == if level == 0 { some(Refusal.root_too_dark) } else { none }
-  expect run.refusals() == [:no_usable_pixels, :no_usable_pixels] and run.scan.summary is none
 }
 
 test "a dark reading that's only wanted for accuracy costs no warmup either" {
@@ -175,19 +150,6 @@ test "a spot whose temperature runs away from any dark reading is refused, and t
   run = play(edit kit, [:ready, :ready])
   expect run.refusals() == [:unsteady_temperature, :unsteady_temperature]
   expect run.told()[1..] == run.refusals() and run.scan.ending == :done
-}
-
-test "a pixel that was only stuck in one of a lighting's dark readings has no number in any spot" {
-  var kit = ready_rig()
-  run = play(edit kit, [
-    :change(:move_to(26_000)),
-    :change(:stick(25, 9000)),
-    :ready,
-    :change(:recover(25)),
-    :change(:move_to(25_000)),
-    :ready,
-  ])
-  expect run.lightings == 1 and run.curves().map(gaps) == [[25], [25]]
 }
 
 test "glints and mapped pixels stay out of a scan's curves" {

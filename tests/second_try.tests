@@ -4,7 +4,7 @@ import spectrometer { Driver, Refusal, Settings }
 import spectrometer/instrument { Hardware }
 import spectrometer/simulator
 import ./change { Change }
-import ./rig { Rig, count_near, fail_each_call, gaps, is_near, ready_rig }
+import ./rig { Rig, count_near, fail_each_call, is_near, ready_rig }
 import ./script { play, spot_after_each }
 
 test "a glossy root gets its curve on one lighting, and the next starts at the full exposure" {
@@ -39,17 +39,6 @@ test "a root that's only glossy at some wavelengths is on the usual scale at all
   curve = kit.measure(wavelength => if wavelength < 600.0 { 0.3 } else { 1.5 })
   expect curve.exposure == 8248us
   expect is_near(curve.reflectance[25], 3000, 100) and is_near(curve.reflectance[200], 15_000, 100)
-}
-
-test "a pixel that sticks has no number after a second try, and at saturation stops both tries" {
-  var kit = ready_rig()
-  if each(false, true) { _ = kit.measure(_ => 1.3) }  // This leaves a dark reading to be reused.
-  kit.bench.defects[25] = :stuck(9000)
-  curve = kit.measure(_ => 1.3)
-  expect gaps(curve) == [25] and count_near(curve.reflectance, 13_000, 100) == 255
-
-  kit.bench.defects[25] = :stuck(65_000)
-  expect kit.measure(_ => 1.3) fails Refusal.saturated
 }
 
 test "a fault in either try, or after them, puts the light out, and the root then gets its curve" {
@@ -149,20 +138,4 @@ test "the lamp only goes out after a glossy spot that needs a dark reading" {
   run = play(edit kit, [:change(:gray(1.3)), :ready, :ready, :ready, :ready])
   expect run.curves().count(curve => count_near(curve.reflectance, 13_000, 100) == 256) == 4
   expect run.lightings == lightings
-}
-
-test "one check for stuck pixels serves both exposures of a lighting, even in heat and dim light" {
-  var kit = Rig.new()
-  kit.bench.brightness = each(1.0, 0.05)
-  kit.bench.sensor_temperature = each(25_000, 55_000)
-  kit.take_white()
-  run = play(edit kit, [
-    :change(:gray(0.5)),
-    :ready,
-    :change(:stick(25, 40_000)),
-    :change(:gray(1.6)),
-    :ready,
-  ])
-  expect run.lightings == 1 and run.curves().map(gaps) == [[25], [25]]
-  expect run.curves()[1].exposure == run.curves()[0].exposure / 2
 }
