@@ -149,7 +149,7 @@ fn Simulator.count_call(edit self) {
   if @failing_calls.has(@calls) { fail Fault { code: @calls } }
 }
 
-// Levels here are shares of the range.
+// Light and dark current here are shares of the range.
 fn Simulator.expose_next_frame(edit self) {
   seconds = @exposure.float_seconds()
   light = if @shutter is :open { 50.0 * @lamp_output() * seconds } else { 0.0 }
@@ -176,8 +176,8 @@ fn Simulator.expose_pixel(edit self, pixel: Size, light: F64, dark: F64) -> u16 
     none => {}
   }
 
-  level = 0.02 * unevenness + leak + signal + @noise * @rng.normal()
-  u16((level * F64(@hardware.saturation)).round().to_int_clamped(0, @hardware.saturation))
+  filled = 0.02 * unevenness + leak + signal + @noise * @rng.normal()
+  u16((filled * F64(@hardware.saturation)).round().to_int_clamped(0, @hardware.saturation))
 }
 
 // The lamp starts at half its light, and is within 0.02% of all of it when the warmup ends.

@@ -97,7 +97,7 @@ pub fn Driver.take_white(edit self) fails Fault | Refusal uses Instrument {
   // The lamp warms up before it's used, and is put out afterward.
   claim lighting.is_put_out()
   claim fails Fault or lighting.is_dark()
-  claim before Instrument.read_frame(_) { lighting.is_steady(old @hardware.warmup) }
+  claim before Instrument.read_frame(_) { lighting.is_off_or_warm(old @hardware.warmup) }
   claim before Instrument.pause(wait) { lighting.is_only_warmup(wait, old @hardware.warmup) }
 
   // Every average is made by `capture.average`, whose claims keep bad frames out.
@@ -228,7 +228,7 @@ pub fn Driver.measure(edit self) -> Curve fails Fault | Refusal uses Instrument 
   claim Instrument.set_lamp(:on).calls.size <= 1
   claim lighting.is_put_out()
   claim fails Fault or lighting.is_dark()
-  claim before Instrument.read_frame(_) { lighting.is_steady(old @hardware.warmup) }
+  claim before Instrument.read_frame(_) { lighting.is_off_or_warm(old @hardware.warmup) }
   claim before Instrument.pause(wait) { lighting.is_only_warmup(wait, old @hardware.warmup) }
 
   // Each root's tries start from the reference's exposure.
@@ -336,7 +336,7 @@ pub fn Driver.scan(edit self) -> Scan fails Fault | Refusal uses Instrument, Ope
   claim before Instrument.set_lamp(lamp) { lamp is :off or (old self).white_will_last() }
   claim lighting.is_put_out()
   claim fails Fault or lighting.is_dark()
-  claim before Instrument.read_frame(_) { lighting.is_steady(old @hardware.warmup) }
+  claim before Instrument.read_frame(_) { lighting.is_off_or_warm(old @hardware.warmup) }
 
   // With the lamp on, it only waits within the idle limit, counted from just after a spot's frames.
   claim never uses Instrument.pause except [lighting.lit, asking.wait]
@@ -367,29 +367,29 @@ pub fn Driver.scan(edit self) -> Scan fails Fault | Refusal uses Instrument, Ope
   claim never uses accumulator.Accumulator.offer except [capture.average]
 
   // Each average is a spot's try or a dark reading.
-  claim never uses capture.average except [Scanner.read_root, darks.take_at]
+  claim never uses capture.average except [Scanner.read_and_check_root, darks.take_at]
 
   // Spots are read in the light. Dark readings, and checks for stuck pixels, are made in the dark.
-  claim before Scanner.read_root(_, _) { lighting.is_shining() }
+  claim before Scanner.read_and_check_root(_, _) { lighting.is_shining() }
   claim before sticking.check(_, _) { lighting.is_dark() }
   claim before DarkTable.store(_, _, capacity) { capacity == old @settings.dark_readings }
   claim every dark in @dark_table.readings { darks.is_kept_or_taken(dark, old @dark_table) }
 
   // A spot's frames come after its own "ready", and the check for stuck pixels after all of them.
-  claim before Scanner.read_root(scanner, position) {
+  claim before Scanner.read_and_check_root(scanner, position) {
     asking.is_ready(position) and old @white == scanner.white and old @settings == scanner.settings
   }
 
   // One "ready" gets one round of tries.
-  claim before Scanner.read_root(_, _) {
-    (after Scanner.read_root(_, _) returned _ { Operator.ask returned _ })
-      and (after Scanner.read_root(_, _) failed _ { Operator.ask returned _ })
+  claim before Scanner.read_and_check_root(_, _) {
+    (after Scanner.read_and_check_root(_, _) returned _ { Operator.ask returned _ })
+      and (after Scanner.read_and_check_root(_, _) failed _ { Operator.ask returned _ })
   }
 
   claim before sticking.find(_, used, _, _, _) {
     last sticking.check returned latest
       and latest == used
-      and after Scanner.read_root(_, _) returned _ { sticking.check returned _ }
+      and after Scanner.read_and_check_root(_, _) returned _ { sticking.check returned _ }
   }
 
   // No curve comes from frames whose levels disagree.

@@ -1,4 +1,4 @@
-// Works out each pixel's healthy dark level at the reference's exposure, from the survey's frames.
+// Works out each pixel's healthy dark count at the reference's exposure, from the survey's frames.
 //
 // No later reading can be trusted for that, since the pixel may have stuck before it or partway
 // through. One that had already stuck in the survey sees no light from the tile, so it gets no
@@ -12,13 +12,13 @@ import ./survey { Survey }
 // In 256ths of a count. Noise and rounding could put the truth `doubt` beyond the bounds.
 pub data Estimate { lowest: i32, highest: i32, doubt: Int }
 
-// The levels were read somewhere between these temperatures.
-pub data Baseline { levels: List<Estimate>, coolest: Temperature, warmest: Temperature }
+// The counts were read somewhere between these temperatures.
+pub data Baseline { counts: List<Estimate>, coolest: Temperature, warmest: Temperature }
 
 pub fn Baseline.new(surveyed: Survey, exposure: Exposure) -> Baseline {
-  levels =
+  counts =
     List.filled_by(surveyed.map.size, i => estimate(surveyed.short, surveyed.long, i, exposure))
-  Baseline { levels, coolest: surveyed.coolest, warmest: surveyed.warmest }
+  Baseline { counts, coolest: surveyed.coolest, warmest: surveyed.warmest }
 }
 
 fn estimate(short: TwoFrames, long: TwoFrames, pixel: Size, exposure: Exposure) -> Estimate {
@@ -36,11 +36,11 @@ fn estimate(short: TwoFrames, long: TwoFrames, pixel: Size, exposure: Exposure) 
       on_line(short.second[pixel], long.second[pixel], part, whole),
     )
   } else {
-    // There's no telling how much of the level is dark current, so it may be none or all.
+    // There's no telling how much of the count is dark current, so it may be none or all.
     (lower, higher * exposure.micros() / long.exposure.micros())
   }
 
-  (lowest, highest) = (as_level(min(one, other)), as_level(max(one, other)))
+  (lowest, highest) = (as_count(min(one, other)), as_count(max(one, other)))
 
   // Errors only grow where a line goes on past the counts that were read.
   Estimate { lowest, highest, doubt: max(lowest - higher, 0) / 4 }
@@ -51,4 +51,4 @@ fn on_line(from: Int, to: Int, part: Int, whole: Int) -> Int {
 }
 
 // A line can run past what a count can hold, but a pixel can't.
-fn as_level(steps: Int) -> i32 { i32(steps.clamp(0, 65_535 * steps_per_count)) }
+fn as_count(steps: Int) -> i32 { i32(steps.clamp(0, 65_535 * steps_per_count)) }

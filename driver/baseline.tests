@@ -8,7 +8,7 @@ fn bounds(shortest: Exposure, short: [u16; 2], long: [u16; 2], exposure: Exposur
     warmest: 25_000,
   }
 
-  found = Baseline.new(surveyed, exposure).levels[0]
+  found = Baseline.new(surveyed, exposure).counts[0]
   (found.lowest / 256, found.highest / 256)
 }
 

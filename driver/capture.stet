@@ -15,7 +15,7 @@ pub data Reading {
   temperature: Temperature,  // Just after the last frame.
   started: Duration,
   ended: Duration,
-  is_steady: Bool,  // Whether its frames' levels agree, which only matters if they were lit.
+  levels_agree: Bool,  // This only matters if its frames were lit.
   sources: Sources = proof_only([]),
 }
 
@@ -117,7 +117,7 @@ pub fn average(
 
   claim if succeeds { result.is_clean(map, hardware.saturation) }
   claim if succeeds {
-    result.is_steady == levels.agree(result.sources, map, hardware.saturation)
+    result.levels_agree == levels.agree(result.sources, map, hardware.saturation)
   }
 
   // Each frame after the leftover is offered once, and the result is the mean of those accepted.
@@ -156,14 +156,14 @@ pub fn average(
 
   temperature = Instrument.temperature()
   ended = Instrument.now()
-  is_steady = span.is_steady(map, hardware.saturation)
+  levels_agree = span.levels_agree(map, hardware.saturation)
   Reading {
     mean: total.mean(),
     exposure,
     temperature,
     started,
     ended,
-    is_steady,
+    levels_agree,
     sources: total.sources,
   }
 }

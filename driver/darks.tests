@@ -2,7 +2,7 @@ import ../instrument { Exposure, Instrument, Shutter, Temperature }
 import ../simulator { Simulator, hardware }
 
 fn reading(temperature: Temperature, exposure: Exposure = 5ms) -> Reading {
-  Reading { mean: [], exposure, temperature, started: 0s, ended: 0s, is_steady: true }
+  Reading { mean: [], exposure, temperature, started: 0s, ended: 0s, levels_agree: true }
 }
 
 fn found(temperature: Temperature, exposure: Exposure) -> Size? {
@@ -36,7 +36,7 @@ test "a dark reading is dark, even if the lamp was on" with Instrument = Simulat
   Instrument.set_lamp(:on)
   Instrument.set_shutter(:open)
   dark = take_for(reading(25_000), hardware, Settings {}, map)
-  expect dark.mean.all(level => level < 1600 * 256)
+  expect dark.mean.all(count => count < 1600 * 256)
 }
 
 // Daylight gets in whenever the shutter is open, whatever the lamp does.
@@ -54,7 +54,7 @@ Daylight is Instrument {
 
 test "it's taken behind the closed shutter" with Instrument = Simulator.new() {
   dark = with Instrument = (Daylight {}) { take_for(reading(25_000), hardware, Settings {}, map) }
-  expect dark.mean.all(level => level == 100 * 256)
+  expect dark.mean.all(count => count == 100 * 256)
 }
 
 test "it's refused if the temperature has moved on" with Instrument = Simulator.new() {

@@ -1,5 +1,5 @@
 // Tells whether the light held steady through an average. A frame's level is the mean count of the
-// pixels that are tested for saturation.
+// pixels that are tested for saturation, and the word is never used of a single pixel.
 
 import ./pixels { Pixel }
 
@@ -39,7 +39,7 @@ pub fn Span.add(edit self, frame: [u16], map: [Pixel]) {
   @highest = max(@highest, total)
 }
 
-pub fn Span.is_steady(self, map: [Pixel], saturation: u16) -> Bool {
+pub fn Span.levels_agree(self, map: [Pixel], saturation: u16) -> Bool {
   64 * (@highest - @lowest) <= Int(saturation) * map.count(pixel => pixel is :working)
 }
 

@@ -9,7 +9,7 @@ pub spec fn is_dark() -> Bool {
 }
 
 // The lamp is off, or has had its whole warmup since it was last switched.
-pub spec fn is_steady(warmup: Duration) -> Bool {
+pub spec fn is_off_or_warm(warmup: Duration) -> Bool {
   is_off()
     or (Instrument.set_lamp returned _
       and after Instrument.set_lamp(_) returned _ { Instrument.pause(warmup) returned _ })

@@ -31,7 +31,7 @@ pub fn median(frame: [u16]) -> u16 {
 }
 
 // Starts a map from a frame that was taken in the dark. The margin keeps noise from counting as a
-// fault on a sensor whose dark level is near zero.
+// fault on a sensor whose dark count is near zero.
 pub fn map_hot(dark: [u16], saturation: u16) -> List<Pixel> {
   require dark.size > 0
 

@@ -15,8 +15,8 @@ import ./settings { Drift, Settings }
 import ./survey
 
 pub type White {
-  pub readonly light: List<i32>,  // Each pixel's mean less its dark level, in 256ths of a count.
-  pub readonly dark: List<i32>,   // The dark level that was taken out.
+  pub readonly light: List<i32>,  // Each pixel's mean less its dark count, in 256ths of a count.
+  pub readonly dark: List<i32>,   // The dark count that was taken out.
   offsets: List<u16>,             // The counts in the dark at the shortest exposure.
   internal baseline: Baseline,
   pub readonly dark_share: Int,  // Dark current over light, at worst, in ten-thousandths.
@@ -28,7 +28,7 @@ pub type White {
   where light.size == map.size
     and dark.size == map.size
     and offsets.size == map.size
-    and baseline.levels.size == map.size
+    and baseline.counts.size == map.size
     and dark_share > 0
 
 pub fn White.staleness(
@@ -74,7 +74,7 @@ pub fn check_root(root: Reading, white: White, settings: Settings) {
     fail Refusal.needs_white(need)
   }
 
-  if not root.is_steady { fail Refusal.unsteady_root }
+  if not root.levels_agree { fail Refusal.unsteady_root }
 }
 
 // How near a dark reading has to be to a root at this temperature, to leave its curve accurate.
@@ -132,13 +132,12 @@ pub fn take_white(hardware: Hardware, settings: Settings, guess: Exposure) -> (W
 
   // No reference comes from lit frames whose levels disagree.
   claim before darks.subtract(lit, _) {
-    last survey.map_hot_pixels returned found
-      and levels.agree(lit.sources, found.map, hardware.saturation)
+    last survey.run returned found and levels.agree(lit.sources, found.map, hardware.saturation)
   }
 
   // A pixel that isn't hot filled 3/4 of the range, and one got 1/4 of it from the lamp.
   claim if succeeds {
-    last survey.map_hot_pixels returned found and any darks.subtract(lit, _) returned light {
+    last survey.run returned found and any darks.subtract(lit, _) returned light {
       fills(lit.mean, found.map, 3, hardware) and fills(light, found.map, 1, hardware)
     }
   }
@@ -154,7 +153,7 @@ pub fn take_white(hardware: Hardware, settings: Settings, guess: Exposure) -> (W
       })
   }
 
-  surveyed = survey.map_hot_pixels(hardware)
+  surveyed = survey.run(hardware)
   var map = surveyed.map
   lit = lighting.lit(hardware.warmup, () => {
     exposure = search.find_exposure(hardware, settings, map, guess)
@@ -166,7 +165,7 @@ pub fn take_white(hardware: Hardware, settings: Settings, guess: Exposure) -> (W
     capture.average(hardware, settings, map, exposure)
   })
 
-  if not lit.is_steady { fail Refusal.unsteady_light }
+  if not lit.levels_agree { fail Refusal.unsteady_light }
 
   // The search saw at least 80% of the range, so the tile has slipped since then.
   if not reaches(lit.mean, map, full_range(hardware) * 3 / 4) { fail Refusal.unsteady_light }
@@ -200,7 +199,7 @@ pub fn take_white(hardware: Hardware, settings: Settings, guess: Exposure) -> (W
 }
 
 // Returns the highest ratio of dark current to light among the pixels that get a number, in
-// ten-thousandths, and at least 1. The rest of a dark level is an offset, which doesn't drift.
+// ten-thousandths, and at least 1. The rest of a dark count is an offset, which doesn't drift.
 fn dark_share(
   dark: Reading,
   offsets: [u16],
@@ -211,15 +210,15 @@ fn dark_share(
   whole = dark.exposure.micros()
   beyond_shortest = whole - hardware.shortest_exposure.micros()
   var highest = 1
-  for i, level in dark.mean {
+  for i, count in dark.mean {
     if map[i] is not :working or light[i] < usable_light(hardware) { continue }
 
     // The offsets hold the shortest exposure's dark current. If that's most of this one's, the two
-    // can't be told apart, so the whole level counts.
+    // can't be told apart, so all of it is taken for dark current.
     current = if 2 * beyond_shortest < whole {
-      Int(level)
+      Int(count)
     } else {
-      (level - Int(offsets[i]) * steps_per_count) * whole / beyond_shortest
+      (count - Int(offsets[i]) * steps_per_count) * whole / beyond_shortest
     }
 
     if 10_000 * current > highest * light[i] { highest = (10_000 * current).ceil_div(light[i]) }
@@ -262,15 +261,15 @@ pub spec fn allows_root(white: White, hardware: Hardware, settings: Settings) ->
   is_fresh(white, settings) and has_time_left(white, hardware, settings)
 }
 
-spec fn fills(levels: [i32], map: [Pixel], quarters: Int, hardware: Hardware) -> Bool {
-  levels.size == map.size and any i in 0..map.size {
-    map[i] is :working and 4 * levels[i] >= quarters * 256 * hardware.saturation
+spec fn fills(counts: [i32], map: [Pixel], quarters: Int, hardware: Hardware) -> Bool {
+  counts.size == map.size and any i in 0..map.size {
+    map[i] is :working and 4 * counts[i] >= quarters * 256 * hardware.saturation
   }
 }
 
-fn reaches(levels: [i32], map: [Pixel], wanted: Int) -> Bool {
-  for i, level in levels {
-    if map[i] is :working and level >= wanted { return true }
+fn reaches(counts: [i32], map: [Pixel], wanted: Int) -> Bool {
+  for i, count in counts {
+    if map[i] is :working and count >= wanted { return true }
   }
 
   false

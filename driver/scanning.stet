@@ -40,7 +40,7 @@ spec fn Scanner.is_sound(self, table: DarkTable) -> Bool {
 
 // It's what was read for the spot at this position.
 spec fn is_root_of(position: Int, root: Reading) -> Bool {
-  any Scanner.read_root(_, at) returned reading { at == position and reading == root }
+  any Scanner.read_and_check_root(_, at) returned reading { at == position and reading == root }
 }
 
 // It suits the root, and was in the table or has been taken since.
@@ -162,7 +162,7 @@ fn Scanner.read_spots(self, edit attempts: List<Attempt>, earlier: Size, table: 
     invariant every i, other in attempts { @is_paired_right(earlier + i, other, table) }
 
     attempt = {
-      root = @read_root(proof_only(earlier + attempts.size))
+      root = @read_and_check_root(proof_only(earlier + attempts.size))
       at = table.find(root, @dark_reach(root.temperature)) else return :needs_dark(root)
       Attempt.paired(Pair { root, dark: table.readings[at] })
     } catch Refusal(refusal) {
@@ -191,7 +191,7 @@ fn Scanner.wait(self, progress: Progress, last_frame: Duration?) -> Next {
 }
 
 // Claims tell one spot's reading from another's by its position in the scan.
-fn Scanner.read_root(self, _position: ProofOnly<Int>) -> Reading {
+fn Scanner.read_and_check_root(self, _position: ProofOnly<Int>) -> Reading {
   claim if succeeds {
     tries.is_root(result) and reference.is_fresh(@white, @settings)
   }

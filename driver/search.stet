@@ -29,11 +29,12 @@ fn next_exposure(hardware: Hardware, exposure: Exposure, peak: u16) -> Exposure 
   wanted = if peak >= hardware.saturation {
     exposure / 8  // A saturated frame doesn't say how far over it is.
   } else {
-    level = 100 * max(Int(peak), 1)
-    nearest = (exposure * (target_percent * Int(hardware.saturation)) + level / 2 * 1us) / level
+    scaled_peak = 100 * max(Int(peak), 1)
+    nearest =
+      (exposure * (target_percent * Int(hardware.saturation)) + scaled_peak / 2 * 1us) / scaled_peak
 
     // Rounding up into saturation would only send the search back here.
-    min(nearest, exposure * (100 * (Int(hardware.saturation) - 1)) / level)
+    min(nearest, exposure * (100 * (Int(hardware.saturation) - 1)) / scaled_peak)
   }
 
   moved = if is_under(peak, hardware.saturation) {

@@ -9,7 +9,7 @@ import ./faults { has_faulted }
 import ./reference { White }
 import ./settings { Drift, Settings }
 
-// The most that temperature can have multiplied or divided a dark level by, between two readings.
+// The most that temperature can have multiplied or divided a dark count by, between two readings.
 data Leeway { rise: Int, fall: Int }
 
 // The thermometer is read after a reading's frames, so they may be up to `max_drift` from it.
@@ -20,7 +20,7 @@ fn Leeway.new(earlier: Temperature, later: Temperature, max_drift: Drift) -> Lee
 
 fn margin_for(saturation: u16) -> Int { Int(saturation) * steps_per_count / 64 }
 
-// Whether a dark level has moved over 1/64 of the range further than temperature can explain.
+// Whether a dark count has moved over 1/64 of the range further than temperature can explain.
 fn has_jumped(earlier: i32, later: i32, leeway: Leeway, saturation: u16) -> Bool {
   margin = margin_for(saturation)
   (later - margin) * no_growth > earlier * leeway.rise
@@ -29,10 +29,10 @@ fn has_jumped(earlier: i32, later: i32, leeway: Leeway, saturation: u16) -> Bool
 
 // The doubt isn't added to the leeway, as the two together would pass README.md's limit on what's
 // missed.
-fn has_left(healthy: Estimate, level: i32, leeway: Leeway, saturation: u16) -> Bool {
-  nearest = level.clamp(healthy.lowest, healthy.highest)
-  has_jumped(nearest, level, leeway, saturation)
-    and (level - nearest).abs() > margin_for(saturation) + healthy.doubt
+fn has_left(healthy: Estimate, count: i32, leeway: Leeway, saturation: u16) -> Bool {
+  nearest = count.clamp(healthy.lowest, healthy.highest)
+  has_jumped(nearest, count, leeway, saturation)
+    and (count - nearest).abs() > margin_for(saturation) + healthy.doubt
 }
 
 // What each pixel read in the dark just now.
@@ -66,13 +66,13 @@ pub fn find(
   require dark.mean.size == hardware.pixels, white.dark.size == hardware.pixels
   require latest.counts.size == hardware.pixels
 
-  // Levels are only compared at the same exposure. So if this reading's is shorter, the reference's
-  // dark level is scaled down to judge it, and it doesn't judge the check.
+  // Counts are only compared at the same exposure. So if this reading's is shorter, the reference's
+  // dark count is scaled down to judge it, and it doesn't judge the check.
   is_shorter = dark.exposure < white.exposure
   before_dark = if is_shorter { white.dark_at(dark.exposure, hardware) } else { white.dark }
 
   // A reading that a pixel stuck during splits its jump into two that could each pass. So the check
-  // is compared with every earlier level, and not just the latest.
+  // is compared with every earlier count, and not just the latest.
   drift = settings.max_dark_drift
   until_dark = Leeway.new(white.temperature, dark.temperature, drift)
   since_dark = Leeway.new(dark.temperature, latest.temperature, drift)
@@ -83,10 +83,10 @@ pub fn find(
   }
 
   List.filled_by(hardware.pixels, i => {
-    level = i32(latest.counts[i]) * steps_per_count
+    count = i32(latest.counts[i]) * steps_per_count
     has_jumped(before_dark[i], dark.mean[i], until_dark, hardware.saturation)
-      or (not is_shorter and has_jumped(dark.mean[i], level, since_dark, hardware.saturation))
-      or has_jumped(white.dark[i], level, since_white, hardware.saturation)
-      or has_left(white.baseline.levels[i], level, since_survey, hardware.saturation)
+      or (not is_shorter and has_jumped(dark.mean[i], count, since_dark, hardware.saturation))
+      or has_jumped(white.dark[i], count, since_white, hardware.saturation)
+      or has_left(white.baseline.counts[i], count, since_survey, hardware.saturation)
   })
 }

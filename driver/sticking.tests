@@ -22,12 +22,12 @@ test jumps {
 
 test "a dark reading at half the exposure shows just the pixels that stuck"
     with Instrument = Simulator.new() {
-  // Dark levels are about 23,000 counts here, and 12,000 at half the exposure.
+  // Dark counts are about 23,000 here, and 12,000 at half the exposure.
   Instrument.brightness = 0.05
   Instrument.sensor_temperature = 55_000
   (white, _) = reference.take_white(hardware, Settings {}, 1ms)
 
-  // Each pixel sticks at what would be its proper level at the other exposure.
+  // Each pixel sticks at what would be its proper count at the other exposure.
   Instrument.defects[7] = :stuck(u16(white.dark[7] / 256))
   dark = darks.take_at(white.exposure / 2, hardware, Settings {}, white.map)
   Instrument.defects.clear()

@@ -1,5 +1,6 @@
-// Finds the hot pixels, with the lamp off. This has to come before the search for an exposure,
-// which a pixel that's stuck high would defeat.
+// Surveys the sensor with the lamp off, which maps its hot pixels and shows what each pixel reads
+// in the dark. This has to come before the search for an exposure, which a pixel that's stuck high
+// would defeat.
 
 import ../instrument { Exposure, Fault, Hardware, Instrument, Temperature }
 import ./capture { TwoFrames }
@@ -18,7 +19,7 @@ pub data Survey {
 
 // Leaks show best in a long exposure, so this uses the longest that leaves them room to stand out.
 // Dark current can hide a stuck pixel there, so it uses the shortest too.
-pub fn map_hot_pixels(hardware: Hardware) -> Survey {
+pub fn run(hardware: Hardware) -> Survey {
   claim if succeeds { result.map.size == hardware.pixels }
   claim (fails Fault) == has_faulted()
   claim before Instrument.read_frame(_) { lighting.is_dark() }

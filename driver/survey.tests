@@ -4,7 +4,7 @@ import ../tests/meddler { Meddler, Upsets }
 with Instrument, Bench = Simulator.new()
 
 fn hot_pixels() -> List<Int> {
-  map = map_hot_pixels(hardware).map
+  map = run(hardware).map
   List.filled_by(map.size, i => Int(i)).filter(i => map[i] is :hot)
 }
 

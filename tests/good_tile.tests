@@ -66,7 +66,7 @@ test "a pixel that's stuck partway up doesn't keep a tile from being read on a h
   expect kit.take_white() succeeds
 }
 
-test "at any level and temperature, a stuck pixel costs just its own point and a few frames" {
+test "at any count and temperature, a stuck pixel costs just its own point and a few frames" {
   hardware = Hardware { ..simulator.hardware, pixels: 20, shortest_exposure: each(1us, 20us) }
   var start = Rig.new(Settings { frames: 2 }, hardware)
   start.bench.sensor_temperature = i32(1000 * each(10..=60))
@@ -75,9 +75,9 @@ test "at any level and temperature, a stuck pixel costs just its own point and a
   healthy.take_white()
   exposure = healthy.white().exposure
 
-  for level in 0..=65_000 by 2500 {
+  for count in 0..=65_000 by 2500 {
     var kit = copy start
-    kit.bench.defects[3] = :stuck(u16(level))
+    kit.bench.defects[3] = :stuck(u16(count))
     expect kit.take_white() succeeds
     expect kit.bench.lamp_time <= healthy.bench.lamp_time + 3 * exposure
     expect gaps(kit.measure_root()) == [3]

@@ -21,8 +21,8 @@ test "a pixel that sticks has no number from the first root on, and costs no lam
 
 test "a root is refused if every pixel has stuck, but not if one still works" {
   var kit = ready_rig()
-  level = each(u16(9000), 0)
-  for pixel in 0..256 { kit.bench.defects[pixel] = :stuck(level) }
+  count = each(u16(9000), 0)
+  for pixel in 0..256 { kit.bench.defects[pixel] = :stuck(count) }
   expect kit.measure_root() fails Refusal.no_usable_pixels
   expect kit.is_dark()
 
@@ -88,10 +88,10 @@ test "a pixel that was only stuck in one of a lighting's dark readings has no nu
 
 test "if every pixel sticks, each spot is refused for that, whatever the caller was told" {
   var kit = ready_rig()
-  level = each(u16(9000), 0)
-  for pixel in 0..256 { kit.bench.defects[pixel] = :stuck(level) }
+  count = each(u16(9000), 0)
+  for pixel in 0..256 { kit.bench.defects[pixel] = :stuck(count) }
   run = play(edit kit, [:ready, :ready])
-  expect run.told()[1] == if level == 0 { some(Refusal.root_too_dark) } else { none }
+  expect run.told()[1] == if count == 0 { some(Refusal.root_too_dark) } else { none }
   expect run.refusals() == [:no_usable_pixels, :no_usable_pixels] and run.scan.summary is none
 }
 
@@ -113,29 +113,29 @@ test "one check for stuck pixels serves both exposures of a lighting, even in he
 
 // It's only missed near its own dark count.
 
-test "a stuck pixel is only missed near its own dark level, even in heat and dim light" {
+test "a stuck pixel is only missed near its own dark count, even in heat and dim light" {
   var start = Rig.new(Settings { frames: 2 }, row_of(20))
   start.bench.brightness = each(0.05, 1.0, 800.0)
   start.bench.sensor_temperature = each(10_000, 40_000, 53_000)
   start.take_white()
   start.bench.sensor_temperature += each(0, 250, 2000, -2000)
-  var dark_levels = List.filled(20, u16(0))
+  var dark_counts = List.filled(20, u16(0))
   with Instrument = edit start.bench {
-    for _ in 0..2 { Instrument.read_frame(edit dark_levels) }
+    for _ in 0..2 { Instrument.read_frame(edit dark_counts) }
   }
 
-  // These have the lowest and the highest dark levels. A pixel that's stuck at 0 is always found.
+  // These have the lowest and the highest dark counts. A pixel that's stuck at 0 is always found.
   pixel = each(0, 3)
-  dark = Int(dark_levels[pixel])
-  for level in 0..65_000 by 1000 {
-    if level > 0 and (level - dark).abs() <= 65_000 / 64 + dark / 3 { continue }
+  dark = Int(dark_counts[pixel])
+  for count in 0..65_000 by 1000 {
+    if count > 0 and (count - dark).abs() <= 65_000 / 64 + dark / 3 { continue }
     var kit = copy start
-    kit.bench.defects[pixel] = :stuck(u16(level))
+    kit.bench.defects[pixel] = :stuck(u16(count))
     expect gaps(kit.measure_root()) == [pixel]
   }
 }
 
-fn dark_level(start: Rig, pixel: Size, exposure: Exposure) -> Int {
+fn dark_count(start: Rig, pixel: Size, exposure: Exposure) -> Int {
   var bench = copy start.bench, frame = List.filled(start.bench.hardware.pixels, u16(0))
   with Instrument = edit bench {
     Instrument.set_exposure(exposure)
@@ -153,16 +153,16 @@ test "a second try misses no more, whether the pixel is stuck now or was in the 
   start.bench.sensor_temperature += each(0, 250, 2000, -2000)
   exposure = start.white().exposure
   (pixel, has_recovered) = (each(0, 3), each(false, true))
-  dark = dark_level(start, pixel, if has_recovered { exposure / 2 } else { exposure })
-  for level in 0..65_000 by 1000 {
-    if level > 0 and (level - dark).abs() <= 65_000 / 64 + dark / 3 { continue }
+  dark = dark_count(start, pixel, if has_recovered { exposure / 2 } else { exposure })
+  for count in 0..65_000 by 1000 {
+    if count > 0 and (count - dark).abs() <= 65_000 / 64 + dark / 3 { continue }
     var kit = copy start
-    if has_recovered { kit.bench.defects[pixel] = :stuck(u16(level)) }
+    if has_recovered { kit.bench.defects[pixel] = :stuck(u16(count)) }
     _ = kit.measure(_ => 1.8)
     if has_recovered {
       kit.bench.defects.clear()
     } else {
-      kit.bench.defects[pixel] = :stuck(u16(level))
+      kit.bench.defects[pixel] = :stuck(u16(count))
     }
 
     curve = kit.measure(_ => 1.8)
@@ -173,9 +173,9 @@ test "a second try misses no more, whether the pixel is stuck now or was in the 
 // One that sticks partway through a call, and so spoils a dark reading, has none in later calls.
 
 test "a pixel that sticks after any frame of a reference has no number in later calls" {
-  (pixel, level) = each((25, 9000), (25, 5000), (136, 25_000))
+  (pixel, count) = each((25, 9000), (25, 5000), (136, 25_000))
   var kit = Rig.new()
-  kit.upsets[each(1..=48)] = :change(:stick(pixel, u16(level)))
+  kit.upsets[each(1..=48)] = :change(:stick(pixel, u16(count)))
   kit.take_white()
   for temperature in [i32(25_000), 26_500] {
     kit.bench.sensor_temperature = temperature
@@ -239,10 +239,10 @@ test "wherever a pixel sticks in any call, it alone lacks a number in the next" 
   start.take_white()
   white = start.white()
 
-  // README.md says that a pixel may be missed if it sticks this near its healthy dark level.
+  // README.md says that a pixel may be missed if it sticks this near its healthy dark count.
   healthy = Int(white.dark[pixel]) / 256
   away = 65_000 / 64 + healthy / 3 + beyond
-  level = u16(if is_low { max(healthy - away, 0) } else { healthy + away })
+  count = u16(if is_low { max(healthy - away, 0) } else { healthy + away })
 
   later = i32(1000 * degrees + warmer)
   if call is not :white { start.bench.sensor_temperature = later }
@@ -250,7 +250,7 @@ test "wherever a pixel sticks in any call, it alone lacks a number in the next" 
   loop {
     frame += 1
     var kit = copy start
-    kit.upsets[frame] = :change(:stick(pixel, level))
+    kit.upsets[frame] = :change(:stick(pixel, count))
     _ = make_call(edit kit, call) catch Refusal(_) { [] }
     if kit.bench.defects.is_empty() { break }  // The call has fewer frames.
 
@@ -339,8 +339,8 @@ test "nor are pixels whose defect a reference missed, once they've recovered" {
   expect kit.worst_error(curve) < 50.0
 }
 
-type Level = u16 where it < 65_000
-type Event = stick(Position, Level) | recover | move_to(Warmer)
+type Count = u16 where it < 65_000
+type Event = stick(Position, Count) | recover | move_to(Warmer)
 type Events = List<Event> where it.size <= 12
 
 test "whenever pixels stick and recover, no number is wrong and only they lack one" (
@@ -351,17 +351,17 @@ test "whenever pixels stick and recover, no number is wrong and only they lack o
   kit.bench.sensor_temperature = start
   kit.bench.noise = 0.0
   kit.take_white()
-  var dark_levels = List.filled(40, u16(0))
-  with Instrument = edit kit.bench { Instrument.read_frame(edit dark_levels) }
+  var dark_counts = List.filled(40, u16(0))
+  with Instrument = edit kit.bench { Instrument.read_frame(edit dark_counts) }
 
   var ever_stuck = Set<Int>()
   for event in events {
     match event {
-      :stick(pixel, level) => {
-        // README.md says that a pixel may be missed if it sticks this near its own dark level.
-        dark = Int(dark_levels[pixel])
-        if (level - dark).abs() <= 65_000 / 64 + dark / 3 { continue }
-        kit.bench.defects[pixel] = :stuck(level)
+      :stick(pixel, count) => {
+        // README.md says that a pixel may be missed if it sticks this near its own dark count.
+        dark = Int(dark_counts[pixel])
+        if (count - dark).abs() <= 65_000 / 64 + dark / 3 { continue }
+        kit.bench.defects[pixel] = :stuck(count)
         ever_stuck.add(pixel)
       }
       :recover => kit.bench.defects.clear()
