@@ -9,6 +9,8 @@ pub type FrameCount = Int where 1 <= it <= max_frames
 // A mean is in 256ths of a count, which keeps the precision that averaging gains.
 pub const steps_per_count = 256
 
+pub fn in_steps(count: u16) -> i32 { i32(count) * steps_per_count }
+
 // The frames that went into an average. Only proofs have them, so they cost nothing.
 pub type Sources = ProofOnly<List<List<u16>>>
 

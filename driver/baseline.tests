@@ -8,7 +8,7 @@ fn bounds(shortest: Exposure, short: [u16; 2], long: [u16; 2], exposure: Exposur
     warmest: 25_000,
   }
 
-  found = Baseline.new(surveyed, exposure).counts[0]
+  found = Baseline.new(surveyed, exposure).pixels[0].healthy
   (found.lowest / 256, found.highest / 256)
 }
 

@@ -17,7 +17,6 @@ import ./survey
 pub type White {
   pub readonly light: List<i32>,  // Each pixel's mean less its dark count, in 256ths of a count.
   pub readonly dark: List<i32>,   // The dark count that was taken out.
-  offsets: List<u16>,             // The counts in the dark at the shortest exposure.
   internal baseline: Baseline,
   pub readonly dark_share: Int,  // Dark current over light, at worst, in ten-thousandths.
   pub readonly map: List<Pixel>,
@@ -27,8 +26,7 @@ pub type White {
 }
   where light.size == map.size
     and dark.size == map.size
-    and offsets.size == map.size
-    and baseline.counts.size == map.size
+    and baseline.pixels.size == map.size
     and dark_share > 0
 
 pub fn White.staleness(
@@ -80,19 +78,6 @@ pub fn check_root(root: Reading, white: White, settings: Settings) {
 // How near a dark reading has to be to a root at this temperature, to leave its curve accurate.
 pub fn White.harmless_drift(self, temperature: Temperature) -> Drift {
   dark_current.harmless_drift(@dark_share, Int(temperature) - @temperature)
-}
-
-// Returns what `dark` would have been at a shorter exposure. Dark current shrinks with the exposure
-// and the rest doesn't, so that's on the line between `offsets` and `dark`.
-internal fn White.dark_at(self, exposure: Exposure, hardware: Hardware) -> List<i32> {
-  require hardware.shortest_exposure <= exposure < @exposure
-
-  part = (exposure - hardware.shortest_exposure).micros()
-  whole = (@exposure - hardware.shortest_exposure).micros()
-  List.filled_by(@dark.size, i => {
-    offset = Int(@offsets[i]) * steps_per_count
-    i32(offset + (@dark[i] - offset) * part / whole)
-  })
 }
 
 // With less of the white tile's light than this, a pixel's reflectance would be mostly noise.
@@ -177,13 +162,13 @@ pub fn take_white(hardware: Hardware, settings: Settings, guess: Exposure) -> (W
   if not reaches(light, map, full_range(hardware) / 4) { fail Refusal.too_dim }
 
   pixels.mark_dead(edit map, light, usable_light(hardware))
-  offsets = surveyed.short.lower()
+  baseline = Baseline.new(surveyed, lit.exposure)
+  dark_share = baseline.dark_share(dark.mean, light, map, usable_light(hardware))
   white = White {
     light,
     dark: dark.mean,
-    offsets,
-    baseline: Baseline.new(surveyed, lit.exposure),
-    dark_share: dark_share(dark, offsets, light, map, hardware),
+    dark_share,
+    baseline,
     map,
     exposure: lit.exposure,
     temperature: lit.temperature,
@@ -196,35 +181,6 @@ pub fn take_white(hardware: Hardware, settings: Settings, guess: Exposure) -> (W
   }
 
   (white, dark)
-}
-
-// Returns the highest ratio of dark current to light among the pixels that get a number, in
-// ten-thousandths, and at least 1. The rest of a dark count is an offset, which doesn't drift.
-fn dark_share(
-  dark: Reading,
-  offsets: [u16],
-  light: [i32],
-  map: [Pixel],
-  hardware: Hardware,
-) -> Int {
-  whole = dark.exposure.micros()
-  beyond_shortest = whole - hardware.shortest_exposure.micros()
-  var highest = 1
-  for i, count in dark.mean {
-    if map[i] is not :working or light[i] < usable_light(hardware) { continue }
-
-    // The offsets hold the shortest exposure's dark current. If that's most of this one's, the two
-    // can't be told apart, so all of it is taken for dark current.
-    current = if 2 * beyond_shortest < whole {
-      Int(count)
-    } else {
-      (count - Int(offsets[i]) * steps_per_count) * whole / beyond_shortest
-    }
-
-    if 10_000 * current > highest * light[i] { highest = (10_000 * current).ceil_div(light[i]) }
-  }
-
-  highest
 }
 
 // The tile, its dark reading and a root could all be read before the reference is too old.

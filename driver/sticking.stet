@@ -69,7 +69,11 @@ pub fn find(
   // Counts are only compared at the same exposure. So if this reading's is shorter, the reference's
   // dark count is scaled down to judge it, and it doesn't judge the check.
   is_shorter = dark.exposure < white.exposure
-  before_dark = if is_shorter { white.dark_at(dark.exposure, hardware) } else { white.dark }
+  before_dark = if is_shorter {
+    white.baseline.scale_down(white.dark, dark.exposure)
+  } else {
+    white.dark
+  }
 
   // A reading that a pixel stuck during splits its jump into two that could each pass. So the check
   // is compared with every earlier count, and not just the latest.
@@ -87,6 +91,6 @@ pub fn find(
     has_jumped(before_dark[i], dark.mean[i], until_dark, hardware.saturation)
       or (not is_shorter and has_jumped(dark.mean[i], count, since_dark, hardware.saturation))
       or has_jumped(white.dark[i], count, since_white, hardware.saturation)
-      or has_left(white.baseline.counts[i], count, since_survey, hardware.saturation)
+      or has_left(white.baseline.pixels[i].healthy, count, since_survey, hardware.saturation)
   })
 }
