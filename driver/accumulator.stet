@@ -11,6 +11,8 @@ pub const steps_per_count = 256
 
 pub fn in_steps(count: u16) -> i32 { i32(count) * steps_per_count }
 
+pub fn full_range(saturation: u16) -> Int { in_steps(saturation) }
+
 // The frames that went into an average. Only proofs have them, so they cost nothing.
 pub type Sources = ProofOnly<List<List<u16>>>
 

@@ -1,7 +1,7 @@
 // Takes a white reference, and decides when it has gone stale.
 
 import ../instrument { Exposure, Fault, Hardware, Instrument, Temperature }
-import ./accumulator { steps_per_count }
+import ./accumulator { full_range }
 import ./baseline { Baseline }
 import ./capture { Reading }
 import ./dark_current
@@ -81,9 +81,7 @@ pub fn White.harmless_drift(self, temperature: Temperature) -> Drift {
 }
 
 // With less of the white tile's light than this, a pixel's reflectance would be mostly noise.
-pub fn usable_light(hardware: Hardware) -> Int { full_range(hardware) / 64 }
-
-fn full_range(hardware: Hardware) -> Int { Int(hardware.saturation) * steps_per_count }
+pub fn usable_light(hardware: Hardware) -> Int { full_range(hardware.saturation) / 64 }
 
 // Maps the pixels, finds an exposure and reads the white tile, all in one lighting of the lamp.
 // Also returns the dark reading that it took.
@@ -153,13 +151,15 @@ pub fn take_white(hardware: Hardware, settings: Settings, guess: Exposure) -> (W
   if not lit.levels_agree { fail Refusal.unsteady_light }
 
   // The search saw at least 80% of the range, so the tile has slipped since then.
-  if not reaches(lit.mean, map, full_range(hardware) * 3 / 4) { fail Refusal.unsteady_light }
+  if not reaches(lit.mean, map, full_range(hardware.saturation) * 3 / 4) {
+    fail Refusal.unsteady_light
+  }
 
   dark = darks.take_for(lit, hardware, settings, map)
   light = darks.subtract(lit, dark)
 
   // On a hot day, dark current alone can fill the range, even if the lamp has blown.
-  if not reaches(light, map, full_range(hardware) / 4) { fail Refusal.too_dim }
+  if not reaches(light, map, full_range(hardware.saturation) / 4) { fail Refusal.too_dim }
 
   pixels.mark_dead(edit map, light, usable_light(hardware))
   baseline = Baseline.new(surveyed, lit.exposure)

@@ -1,9 +1,8 @@
 import ../simulator { Simulator, hardware }
 import ./darks
 
-// The margin is 400 on this sensor.
 fn jumps(earlier: i32, later: i32, warmer: Temperature) -> Bool {
-  has_jumped(earlier, later, Leeway.new(25_000, 25_000 + warmer, 0), 100)
+  Slack { margin: 400, drift: 0 }.between(25_000, 25_000 + warmer).is_jump(earlier, later)
 }
 
 test jumps {
