@@ -18,6 +18,7 @@ import ./driver/settings as options
 import ./driver/sticking
 import ./driver/summary
 import ./driver/tries
+import ./driver/white_tile
 import ./instrument { Fault, Hardware, Instrument }
 import ./operator { Operator }
 
@@ -76,7 +77,7 @@ pub fn Driver.take_white(edit self) fails Fault | Refusal uses Instrument {
   claim before Instrument.set_exposure(exposure) { capture.is_allowed(exposure, old @hardware) }
   claim if fails { identical(self, old self) }
   claim if succeeds {
-    last reference.take_white returned taken and @white == taken.0
+    last white_tile.take_reference returned taken and @white == taken.0
   }
 
   // Once its last frame is in, the reference still has time for a root.
@@ -91,7 +92,7 @@ pub fn Driver.take_white(edit self) fails Fault | Refusal uses Instrument {
 
   // Nothing is averaged unless there could be time for the tile, its dark reading and a root.
   claim before capture.average(_, _, _, exposure) {
-    reference.has_time_for(exposure, old @hardware, old @settings)
+    white_tile.has_time_for(exposure, old @hardware, old @settings)
   }
 
   // The lamp warms up before it's used, and is put out afterward.
@@ -120,7 +121,7 @@ pub fn Driver.take_white(edit self) fails Fault | Refusal uses Instrument {
   }
 
   guess = @white?.exposure else @hardware.shortest_exposure
-  (white, dark) = reference.take_white(@hardware, @settings, guess)
+  (white, dark) = white_tile.take_reference(@hardware, @settings, guess)
 
   // A pixel may have been faulty in the earlier dark readings, in a way that no map showed.
   @dark_table = DarkTable.new()
@@ -302,7 +303,7 @@ pub fn Driver.measure(edit self) -> Curve fails Fault | Refusal uses Instrument 
 
   white = @white else panic("`white_need` reports a missing reference")
   lit = lighting.lit(@hardware.warmup, () => tries.read_root(white, @hardware, @settings))
-  reference.check_root(lit, white, @settings)
+  tries.check_root(lit, white, @settings)
 
   harmless = white.harmless_drift(lit.temperature)
   at = @dark_table.choose(lit, harmless, @hardware, @settings, white.map)

@@ -1,5 +1,6 @@
 import ../operator { Answer }
 import ../simulator { Simulator, hardware }
+import ./white_tile
 
 type Away {}
 
@@ -9,7 +10,7 @@ Away is Operator {
 
 with Instrument = Simulator.new(), Operator = Away {}
 
-fn fresh_white() -> White { reference.take_white(hardware, Settings {}, 1ms).0 }
+fn fresh_white() -> White { white_tile.take_reference(hardware, Settings {}, 1ms).0 }
 
 fn wait_for(white: White, spots: Size, last_frame: Duration?) -> Next {
   wait(Progress { spots, refusal: none }, last_frame, white, hardware, Settings {})

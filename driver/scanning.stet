@@ -206,7 +206,7 @@ fn Scanner.read_and_check_root(self, _position: ProofOnly<Int>) -> Reading {
   claim never uses capture.average except [tries.read_root]
 
   root = tries.read_root(@white, @hardware, @settings)
-  reference.check_root(root, @white, @settings)
+  tries.check_root(root, @white, @settings)
   root
 }
 

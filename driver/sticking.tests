@@ -1,5 +1,6 @@
 import ../simulator { Simulator, hardware }
 import ./darks
+import ./white_tile
 
 fn jumps(earlier: i32, later: i32, warmer: Temperature) -> Bool {
   Slack { margin: 400, drift: 0 }.between(25_000, 25_000 + warmer).is_jump(earlier, later)
@@ -24,7 +25,7 @@ test "a dark reading at half the exposure shows just the pixels that stuck"
   // Dark counts are about 23,000 here, and 12,000 at half the exposure.
   Instrument.brightness = 0.05
   Instrument.sensor_temperature = 55_000
-  (white, _) = reference.take_white(hardware, Settings {}, 1ms)
+  (white, _) = white_tile.take_reference(hardware, Settings {}, 1ms)
 
   // Each pixel sticks at what would be its proper count at the other exposure.
   Instrument.defects[7] = :stuck(u16(white.dark[7] / 256))

@@ -1,4 +1,5 @@
-// Reads a root's frames, with a second try if it's too glossy for the reference's exposure.
+// Reads a root's frames, with a second try if it's too glossy for the reference's exposure, and
+// checks that they can make a curve.
 
 import ../instrument { Fault, Hardware, Instrument }
 import ../operator { Operator }
@@ -56,4 +57,15 @@ pub fn read_root(white: White, hardware: Hardware, settings: Settings) -> Readin
     if half < hardware.shortest_exposure { fail Refusal.saturated }
     capture.average(hardware, settings, white.map, half)
   }
+}
+
+// Refuses a root whose reference went stale during its frames, or that moved.
+pub fn check_root(root: Reading, white: White, settings: Settings) {
+  // The frames may have taken longer than planned, and the lamp may have warmed the sensor. This
+  // comes first, since holding the root still wouldn't cure it.
+  if white.staleness(settings, root.ended, root.temperature) is some(need) {
+    fail Refusal.needs_white(need)
+  }
+
+  if not root.levels_agree { fail Refusal.unsteady_root }
 }
