@@ -215,7 +215,7 @@ pub fn Driver.measure(edit self) -> Curve fails Fault | Refusal uses Instrument 
 
   // A curve is only made if the reference was fresh once the root's frames were in.
   claim if succeeds { DarkTable.choose returned _ }
-  claim before DarkTable.choose(_, lit, _, _, _, _) {
+  claim before DarkTable.choose(_, lit, _, _, _) {
     last capture.average returned latest and latest == lit and (old self).white_is_fresh()
   }
 
@@ -305,8 +305,7 @@ pub fn Driver.measure(edit self) -> Curve fails Fault | Refusal uses Instrument 
   lit = lighting.lit(@hardware.warmup, () => tries.read_root(white, @hardware, @settings))
   tries.check_root(lit, white, @settings)
 
-  harmless = white.harmless_drift(lit.temperature)
-  at = @dark_table.choose(lit, harmless, @hardware, @settings, white.map)
+  at = @dark_table.choose(lit, white, @hardware, @settings)
   dark = @dark_table.readings[at]
   stuck = sticking.find(dark, sticking.check(white, @hardware), white, @hardware, @settings)
   curve.make(lit, dark, white, stuck, @hardware)

@@ -1,9 +1,11 @@
-// Tracks dark current, by a small table of readings that were taken with the lamp off.
+// Tracks dark current, by a small table of readings that were taken with the lamp off, and chooses
+// the one to subtract. Single measurements and the spots of a scan both go by `DarkTable.best_for`.
 
-import ../instrument { Exposure, Hardware, Temperature }
+import ../instrument { Exposure, Hardware, Instrument, Temperature }
 import ./capture { Reading }
 import ./lighting
 import ./pixels { Pixel }
+import ./reference { White }
 import ./refusal { Refusal }
 import ./settings { Drift, Settings, TableSize }
 
@@ -19,27 +21,29 @@ pub spec fn is_match(lit: Reading, dark: Reading, settings: Settings) -> Bool {
     and -settings.max_dark_drift <= lit.temperature - dark.temperature <= settings.max_dark_drift
 }
 
-// It's in the table, or this call has taken it.
-pub spec fn is_kept_or_taken(dark: Reading, table: DarkTable) -> Bool {
-  table.readings.has(dark) or any take_at returned taken { taken == dark }
-}
-
 pub spec fn distance(lit: Reading, dark: Reading) -> Int {
   max(lit.temperature - dark.temperature, dark.temperature - lit.temperature)
 }
 
-fn suits(dark: Reading, lit: Reading, max_drift: Drift) -> Bool {
+// What a dark reading has to match.
+pub data Conditions { exposure: Exposure, temperature: Temperature }
+
+pub fn Conditions.of(lit: Reading) -> Conditions {
+  Conditions { exposure: lit.exposure, temperature: lit.temperature }
+}
+
+fn suits(dark: Reading, lit: Conditions, max_drift: Drift) -> Bool {
   dark.exposure == lit.exposure and drift(dark, lit) <= max_drift
 }
 
-fn drift(dark: Reading, lit: Reading) -> Int {
+fn drift(dark: Reading, lit: Conditions) -> Int {
   claim result == max(dark.temperature - lit.temperature, lit.temperature - dark.temperature)
 
   (Int(dark.temperature) - lit.temperature).abs()
 }
 
 // Finds the suitable reading that's nearest in temperature, and the newest of those that tie.
-pub fn DarkTable.find(self, lit: Reading, max_drift: Drift) -> Size? {
+fn DarkTable.find(self, lit: Conditions, max_drift: Drift) -> Size? {
   claim if result is some(at) { at < @readings.size and suits(@readings[at], lit, max_drift) }
   claim if result is none {
     every dark in @readings { not suits(dark, lit, max_drift) }
@@ -61,16 +65,65 @@ pub fn DarkTable.find(self, lit: Reading, max_drift: Drift) -> Size? {
   best
 }
 
-// Whether it has a reading that would suit a lit one, if that were taken in these conditions.
-pub fn DarkTable.covers(
-  self,
-  exposure: Exposure,
-  temperature: Temperature,
-  max_drift: Drift,
-) -> Bool {
-  @readings.any(dark => {
-    dark.exposure == exposure and (Int(dark.temperature) - temperature).abs() <= max_drift
-  })
+// The best that the table has for a root, by its position there.
+pub type Best =
+  | accurate(Size)  // No new reading is needed.
+  | allowed(Size)   // It suits the root, but is far enough in temperature that a new one is tried.
+  | missing
+
+pub fn DarkTable.best_for(self, root: Conditions, white: White, settings: Settings) -> Best {
+  at = @find(root, settings.max_dark_drift) else return :missing
+  is_harmless = drift(@readings[at], root) <= white.harmless_drift(root.temperature)
+  if is_harmless { :accurate(at) } else { :allowed(at) }
+}
+
+// If the settings allow an old reading, failing to better it doesn't cost a root its curve.
+fn Best.fall_back(self, refusal: Refusal) -> Size {
+  match self {
+    :accurate(at) | :allowed(at) => at
+    :missing => fail refusal
+  }
+}
+
+// Returns the position of the reading to subtract from a root. If that calls for a new one, the
+// light is put out for it, and it's kept unless the old one is nearer.
+pub fn DarkTable.choose(
+  edit self,
+  root: Reading,
+  white: White,
+  hardware: Hardware,
+  settings: Settings,
+) -> Size {
+  wanted = Conditions.of(root)
+  best = @best_for(wanted, white, settings)
+  if best is :accurate(at) { return at }
+
+  fresh = take_for(root, hardware, settings, white.map) catch Refusal(refusal) {
+    return best.fall_back(refusal)
+  }
+
+  if best is :allowed(at) and drift(@readings[at], wanted) < drift(fresh, wanted) { return at }
+  @store(fresh, settings.dark_readings)
+}
+
+// Takes any reading that a first try would call for now, so that a scan's lamp needn't go out for
+// it. The root's own temperature isn't known yet, so the reading is kept wherever that ends up.
+pub fn DarkTable.prepare(edit self, white: White, hardware: Hardware, settings: Settings) {
+  wanted = Conditions { exposure: white.exposure, temperature: Instrument.temperature() }
+  best = @best_for(wanted, white, settings)
+  if best is :accurate(_) { return }
+
+  fresh = take_at(white.exposure, hardware, settings, white.map) catch Refusal(refusal) {
+    _ = best.fall_back(refusal)
+    return
+  }
+
+  _ = @store(fresh, settings.dark_readings)
+}
+
+// It's in the table, or this call has taken it.
+pub spec fn is_kept_or_taken(dark: Reading, table: DarkTable) -> Bool {
+  table.readings.has(dark) or any take_at returned taken { taken == dark }
 }
 
 // Adds a reading, in place of the oldest if the table is full, and returns its position.
@@ -84,26 +137,6 @@ pub fn DarkTable.store(edit self, take dark: Reading, capacity: TableSize) -> Si
   @readings.size - 1
 }
 
-// Returns the position of the reading to subtract from a lit one. Unless one in the table suits it
-// and is within `harmless` of its temperature, a new one is taken, and kept if none is nearer.
-pub fn DarkTable.choose(
-  edit self,
-  lit: Reading,
-  harmless: Drift,
-  hardware: Hardware,
-  settings: Settings,
-  map: [Pixel],
-) -> Size {
-  nearest = @find(lit, settings.max_dark_drift)
-    else return @store(take_for(lit, hardware, settings, map), settings.dark_readings)
-  away = drift(@readings[nearest], lit)
-  if away <= harmless { return nearest }
-
-  // The settings allow the old reading, so failing to better it doesn't cost the root its curve.
-  fresh = take_for(lit, hardware, settings, map) catch Refusal(_) { return nearest }
-  if drift(fresh, lit) <= away { @store(fresh, settings.dark_readings) } else { nearest }
-}
-
 // Takes a new dark reading to go with a lit one.
 pub fn take_for(lit: Reading, hardware: Hardware, settings: Settings, map: [Pixel]) -> Reading {
   require map.size == hardware.pixels
@@ -113,7 +146,10 @@ pub fn take_for(lit: Reading, hardware: Hardware, settings: Settings, map: [Pixe
   }
 
   dark = take_at(lit.exposure, hardware, settings, map)
-  if not suits(dark, lit, settings.max_dark_drift) { fail Refusal.unsteady_temperature }
+  if not suits(dark, Conditions.of(lit), settings.max_dark_drift) {
+    fail Refusal.unsteady_temperature
+  }
+
   dark
 }
 

@@ -7,7 +7,7 @@ fn reading(temperature: Temperature, exposure: Exposure = 5ms) -> Reading {
 
 fn found(temperature: Temperature, exposure: Exposure) -> Size? {
   readings = [reading(30_000), reading(29_800), reading(30_100, 6ms), reading(-500)]
-  DarkTable { readings }.find(reading(temperature, exposure), 250)
+  DarkTable { readings }.find(Conditions { exposure, temperature }, 250)
 }
 
 test found {
@@ -22,7 +22,7 @@ test found {
   -400, 5ms   => 3
 }
 
-expect DarkTable.new().find(reading(0), 250) is none
+expect DarkTable.new().find(Conditions.of(reading(0)), 250) is none
 
 test "a full table forgets its oldest reading" {
   var darks = DarkTable.new()

@@ -1,17 +1,17 @@
 // Reads spot after spot, keeping the lamp on between them.
 
-import ../instrument { Fault, Hardware, Instrument, Temperature }
+import ../instrument { Fault, Hardware, Instrument }
 import ../operator { Operator, Progress }
 import ./asking { Ending, Next }
 import ./capture { Reading }
 import ./curve
-import ./darks { DarkTable }
+import ./darks { Conditions, DarkTable }
 import ./faults { has_faulted }
 import ./levels
 import ./lighting
 import ./reference { White }
 import ./refusal { Refusal }
-import ./settings { Drift, Settings }
+import ./settings { Settings }
 import ./sticking
 import ./summary { Spot, Summary }
 import ./tries
@@ -124,7 +124,7 @@ fn Scanner.light_once(self, edit spots: List<Spot>, edit table: DarkTable) -> En
     }
   }
 
-  @prepare_dark(edit table) catch Refusal(refusal) {
+  table.prepare(@white, @hardware, @settings) catch Refusal(refusal) {
     spots.push(:refused(refusal))
     return none
   }
@@ -163,7 +163,8 @@ fn Scanner.read_spots(self, edit attempts: List<Attempt>, earlier: Size, table: 
 
     attempt = {
       root = @read_and_check_root(proof_only(earlier + attempts.size))
-      at = table.find(root, @dark_reach(root.temperature)) else return :needs_dark(root)
+      best = table.best_for(Conditions.of(root), @white, @settings)
+      :accurate(at) = best else return :needs_dark(root)
       Attempt.paired(Pair { root, dark: table.readings[at] })
     } catch Refusal(refusal) {
       Attempt.refused(refusal)
@@ -210,28 +211,8 @@ fn Scanner.read_and_check_root(self, _position: ProofOnly<Int>) -> Reading {
   root
 }
 
-// How near in temperature a dark reading has to be, for a root to need no new one.
-fn Scanner.dark_reach(self, temperature: Temperature) -> Drift {
-  min(@white.harmless_drift(temperature), @settings.max_dark_drift)
-}
-
-// Takes any dark reading that the next spot is going to need, so that the lamp needn't go out for
-// it.
-fn Scanner.prepare_dark(self, edit table: DarkTable) {
-  temperature = Instrument.temperature()
-  if table.covers(@white.exposure, temperature, @dark_reach(temperature)) { return }
-  dark = darks.take_at(@white.exposure, @hardware, @settings, @white.map) catch Refusal(refusal) {
-    // If the settings allow an old reading, failing to better it doesn't cost the spot its curve.
-    if table.covers(@white.exposure, temperature, @settings.max_dark_drift) { return }
-    fail refusal
-  }
-
-  _ = table.store(dark, @settings.dark_readings)
-}
-
 fn Scanner.pair_in_the_dark(self, take root: Reading, edit table: DarkTable) -> Attempt {
-  harmless = @white.harmless_drift(root.temperature)
-  at = table.choose(root, harmless, @hardware, @settings, @white.map) catch Refusal(refusal) {
+  at = table.choose(root, @white, @hardware, @settings) catch Refusal(refusal) {
     return :refused(refusal)
   }
 
