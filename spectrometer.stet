@@ -52,7 +52,74 @@ pub type Driver {
     @white is some(white) and dark.is_clean(white.map, @hardware.saturation)
   }
 
+  // These hold for `take_white`, `measure` and `scan`.
   claim every pub method { @hardware == old @hardware and @settings == old @settings }
+  claim every pub method { (fails Fault) == has_faulted() }
+  claim every pub method {
+    before Instrument.set_exposure(exposure) { capture.is_allowed(exposure, old @hardware) }
+  }
+
+  // The lamp warms up before it's used, and is put out afterward.
+  claim every pub method { lighting.is_put_out() }
+  claim every pub method { fails Fault or lighting.is_dark() }
+  claim every pub method {
+    before Instrument.read_frame(_) { lighting.is_off_or_warm(old @hardware.warmup) }
+  }
+
+  // Each average has all its frames and spares.
+  claim every pub method {
+    before capture.average(hardware, settings, _, _) {
+      hardware == old @hardware and settings == old @settings
+    }
+  }
+
+  // Nothing but a dark reading is stored, and the table is as large as the settings say.
+  claim every pub method {
+    every dark in @dark_table.readings { darks.is_kept_or_taken(dark, old @dark_table) }
+  }
+
+  claim every pub method {
+    before DarkTable.store(_, _, capacity) { capacity == old @settings.dark_readings }
+  }
+
+  // The rest hold for `measure` and `scan`, which read roots. The lamp is only lit for one while
+  // the reference is fresh and will last.
+  claim every pub method except [take_white] { @white == old @white }
+  claim every pub method except [take_white] {
+    before Instrument.set_lamp(lamp) { lamp is :off or (old self).allows_root() }
+  }
+
+  // Each root's tries start from the reference's exposure, and are judged by the reference's map.
+  claim every pub method except [take_white] {
+    before tries.read_root(white, hardware, settings) {
+      old @white == white and hardware == old @hardware and settings == old @settings
+    }
+  }
+
+  claim every pub method except [take_white] {
+    before capture.average(_, _, map, exposure) {
+      old @white is some(white)
+        and map == white.map
+        and (exposure == white.exposure or tries.is_half(exposure, white))
+    }
+  }
+
+  // Stuck pixels are looked for in the dark, and no curve comes from frames whose levels disagree.
+  claim every pub method except [take_white] {
+    before sticking.check(_, _) { lighting.is_dark() }
+  }
+
+  claim every pub method except [take_white] {
+    before darks.subtract(root, _) { (old self).held_still(root) }
+  }
+
+spec fn Driver.allows_root(self) -> Bool {
+  @white is some(white) and reference.allows_root(white, @hardware, @settings)
+}
+
+spec fn Driver.held_still(self, root: Reading) -> Bool {
+  @white is some(white) and levels.agree(root.sources, white.map, @hardware.saturation)
+}
 
 pub fn Driver.new(hardware: Hardware, settings: Settings = Settings {}) -> Driver {
   claim result.hardware == hardware and result.settings == settings
@@ -61,27 +128,18 @@ pub fn Driver.new(hardware: Hardware, settings: Settings = Settings {}) -> Drive
   Driver { hardware, settings }
 }
 
-// A call's first average is of the tile, and a later one is a dark reading.
-spec fn is_light_right_for_average() -> Bool {
-  if capture.average called { lighting.is_dark() } else { lighting.is_shining() }
-}
-
-// It's in the table, or this call has taken it.
-spec fn Driver.is_dark_reading(self, dark: Reading) -> Bool {
-  @dark_table.readings.has(dark) or capture.is_average(1, dark)
-}
-
 // Takes a white reference from the tile on the window. If that fails, the old one is kept.
 pub fn Driver.take_white(edit self) fails Fault | Refusal uses Instrument {
-  claim (fails Fault) == has_faulted()
-  claim before Instrument.set_exposure(exposure) { capture.is_allowed(exposure, old @hardware) }
   claim if fails { identical(self, old self) }
   claim if succeeds {
     last white_tile.take_reference returned taken and @white == taken.0
   }
 
   // Once its last frame is in, the reference still has time for a root.
-  claim if succeeds { @white_will_last() }
+  claim if succeeds {
+    @white is some(white) and reference.has_time_left(white, @hardware, @settings)
+  }
+
   claim if succeeds {
     after Instrument.read_frame(_) returned _ { Instrument.now returned _ }
   }
@@ -90,30 +148,22 @@ pub fn Driver.take_white(edit self) fails Fault | Refusal uses Instrument {
     @white is some(white) and last Instrument.now returned now and now >= white.taken_at
   }
 
+  // Every average is made by `capture.average`, whose claims keep bad frames out.
+  claim never uses accumulator.Accumulator.offer except [capture.average]
+
   // Nothing is averaged unless there could be time for the tile, its dark reading and a root.
   claim before capture.average(_, _, _, exposure) {
     white_tile.has_time_for(exposure, old @hardware, old @settings)
   }
 
-  // The lamp warms up before it's used, and is put out afterward.
-  claim lighting.is_put_out()
-  claim fails Fault or lighting.is_dark()
-  claim before Instrument.read_frame(_) { lighting.is_off_or_warm(old @hardware.warmup) }
+  // The first average is of the tile, after one warmup, and the next is a dark reading that suits
+  // it.
   claim before Instrument.pause(wait) { lighting.is_only_warmup(wait, old @hardware.warmup) }
-
-  // Every average is made by `capture.average`, whose claims keep bad frames out.
-  claim before capture.average(hardware, settings, _, _) {
-    hardware == old @hardware and settings == old @settings
+  claim before capture.average(_, _, _, _) {
+    if capture.average called { lighting.is_dark() } else { lighting.is_shining() }
   }
 
-  claim never uses accumulator.Accumulator.offer except [capture.average]
-
   claim before darks.subtract(lit, dark) { darks.is_match(lit, dark, old @settings) }
-  claim before DarkTable.store(_, _, capacity) { capacity == old @settings.dark_readings }
-
-  // A dark reading is taken with the lamp off and the shutter closed, and nothing else is stored.
-  claim before capture.average(_, _, _, _) { is_light_right_for_average() }
-  claim every dark in @dark_table.readings { (old self).is_dark_reading(dark) }
 
   // A fresh reference is a fresh start. Nothing that the sensor read before it can reach a curve.
   claim if succeeds {
@@ -133,9 +183,7 @@ pub fn Driver.take_white(edit self) fails Fault | Refusal uses Instrument {
 pub fn Driver.white_need(self) -> WhiteNeed? fails Fault uses Instrument {
   claim fails == has_faulted()
   claim if succeeds { (result == :missing) == (@white is none) }
-  claim if succeeds {
-    (result is none) == (@white_is_fresh() and @white_will_last())
-  }
+  claim if succeeds { (result is none) == @allows_root() }
 
   white = @white else return :missing
   reference.need_now(white, @hardware, @settings)
@@ -145,72 +193,44 @@ spec fn Driver.white_is_fresh(self) -> Bool {
   @white is some(white) and reference.is_fresh(white, @settings)
 }
 
-spec fn Driver.white_will_last(self) -> Bool {
-  @white is some(white) and reference.has_time_left(white, @hardware, @settings)
+// A root is only refused for its reference, for saturation, for frames that disagree, or for want
+// of a dark reading, of light or of pixels.
+spec fn Driver.has_cause_to_refuse(self) -> Bool {
+  last Driver.white_need returned some(_)
+    or (tries.read_root returned _ and darks.take_for never called and not @white_is_fresh())
+    or tries.read_root failed :saturated
+    or (last tries.read_root returned root and not @held_still(root))
+    or darks.take_for failed :saturated
+    or darks.take_for failed :unsteady_temperature
+    or (last curve.reflectance returned points and curve.is_mostly_dark(points))
+    or (last curve.reflectance returned points and curve.is_blank(points))
 }
 
-// The settings allow this dark reading, and it's too near the root in temperature to spoil its
-// curve.
-spec fn Driver.will_do(self, root: Reading, dark: Reading) -> Bool {
-  darks.is_match(root, dark, @settings)
-    and @white is some(white)
-    and darks.distance(root, dark) <= white.harmless_drift(root.temperature)
-}
-
-spec fn Driver.held_still(self, root: Reading) -> Bool {
-  @white is some(white) and levels.agree(root.sources, white.map, @hardware.saturation)
+// It's the root's light over the tile's, once the dark reading is taken out.
+spec fn Driver.is_curve_of_root(self, made: Curve) -> Bool {
+  @white is some(white) and any darks.subtract(root, dark) returned _ {
+    made.exposure == root.exposure
+      and made.temperature == root.temperature
+      and last sticking.find returned stuck
+      and curve.is_made_of(made, root, dark, white, stuck, @hardware)
+  }
 }
 
 // Measures the root on the window, at the white reference's exposure, or at half of it if the root
 // saturates there.
 pub fn Driver.measure(edit self) -> Curve fails Fault | Refusal uses Instrument {
-  claim @white == old @white
-  claim (fails Fault) == has_faulted()
-  claim before Instrument.set_exposure(exposure) { capture.is_allowed(exposure, old @hardware) }
+  claim if fails Refusal(_) { (old self).has_cause_to_refuse() }
+  claim if succeeds { @is_curve_of_root(result) }
+  claim if succeeds { @white is some(white) and curve.is_usable(result, white) }
 
-  // A root is only refused for its reference, for saturation, for frames that disagree, or for want
-  // of a dark reading, of light or of pixels.
-  claim if fails Refusal(_) {
-    last Driver.white_need returned some(_)
-      or (tries.read_root returned _
-        and darks.take_for never called
-        and not (old self).white_is_fresh())
-      or tries.read_root failed :saturated
-      or (last tries.read_root returned root and not (old self).held_still(root))
-      or darks.take_for failed :saturated
-      or darks.take_for failed :unsteady_temperature
-      or (last curve.reflectance returned points and curve.is_mostly_dark(points))
-      or (last curve.reflectance returned points and curve.is_blank(points))
-  }
-
-  // It's never refused for want of a dark reading while the table has one that the settings allow.
-  claim fails Fault or curve.reflectance called or every darks.take_for(root, _, _, _) failed _ {
-    every dark in old @dark_table.readings { not darks.is_match(root, dark, old @settings) }
-  }
-
-  // A dark reading is taken exactly if none in the table will do.
-  claim before darks.take_for(root, _, _, _) {
-    tries.is_root(root)
-      and every dark in old @dark_table.readings { not (old self).will_do(root, dark) }
-  }
-
-  claim before darks.subtract(root, dark) {
-    (old self).will_do(root, dark) or darks.take_for called
-  }
-
-  // The nearest in temperature is used, whether it's old or new.
-  claim before darks.subtract(root, dark) {
-    every other in old @dark_table.readings {
-      if darks.is_match(root, other, old @settings) {
-        darks.distance(root, dark) <= darks.distance(root, other)
-      }
-    }
-  }
-
-  claim before darks.subtract(root, dark) {
-    every darks.take_for(_, _, _, _) returned fresh {
-      darks.distance(root, dark) <= darks.distance(root, fresh)
-    }
+  // The root gets one warmup and one round of tries, and any other average is a dark reading.
+  claim Instrument.set_lamp(:on).calls.size <= 1
+  claim before Instrument.pause(wait) { lighting.is_only_warmup(wait, old @hardware.warmup) }
+  claim tries.read_root.calls.size <= 1
+  claim never uses accumulator.Accumulator.offer except [capture.average]
+  claim never uses capture.average except [tries.read_root, darks.take_at]
+  claim before capture.average(_, _, _, _) {
+    if tries.read_root returned _ { lighting.is_dark() } else { lighting.is_shining() }
   }
 
   // A curve is only made if the reference was fresh once the root's frames were in.
@@ -219,83 +239,28 @@ pub fn Driver.measure(edit self) -> Curve fails Fault | Refusal uses Instrument 
     last capture.average returned latest and latest == lit and (old self).white_is_fresh()
   }
 
-  // The root gets one round of tries, and any other average is a dark reading.
-  claim tries.read_root.calls.size <= 1
-  claim never uses capture.average except [tries.read_root, darks.take_at]
-
-  // The lamp is lit at most once, and only while the reference is fresh.
-  claim before Instrument.set_lamp(lamp) { lamp is :off or (old self).white_is_fresh() }
-  claim before Instrument.set_lamp(lamp) { lamp is :off or (old self).white_will_last() }
-  claim Instrument.set_lamp(:on).calls.size <= 1
-  claim lighting.is_put_out()
-  claim fails Fault or lighting.is_dark()
-  claim before Instrument.read_frame(_) { lighting.is_off_or_warm(old @hardware.warmup) }
-  claim before Instrument.pause(wait) { lighting.is_only_warmup(wait, old @hardware.warmup) }
-
-  // Each root's tries start from the reference's exposure.
-  claim before tries.read_root(white, hardware, settings) {
-    old @white == white and hardware == old @hardware and settings == old @settings
+  // A dark reading is taken exactly if none in the table will do, and the nearest is subtracted.
+  claim before darks.take_for(root, _, _, _) {
+    tries.is_root(root)
+      and old @white is some(white)
+      and darks.none_will_do(root, old @dark_table, white, old @settings)
   }
 
-  // Each average has all its frames and spares, and they're judged by the reference's map.
-  claim before capture.average(hardware, settings, map, exposure) {
-    old @white is some(white)
-      and hardware == old @hardware
-      and settings == old @settings
-      and map == white.map
-      and (exposure == white.exposure or tries.is_half(exposure, white))
+  claim before darks.subtract(root, dark) {
+    tries.is_root(root)
+      and old @white is some(white)
+      and darks.is_right_choice(root, dark, old @dark_table, white, old @settings)
   }
 
-  claim never uses accumulator.Accumulator.offer except [capture.average]
-
-  claim before darks.subtract(lit, dark) { darks.is_match(lit, dark, old @settings) }
-  claim before DarkTable.store(_, _, capacity) { capacity == old @settings.dark_readings }
-  claim if succeeds { darks.subtract returned _ }
-
-  // A dark reading is taken with the lamp off and the shutter closed, and nothing else is stored
-  // or subtracted.
-  claim before capture.average(_, _, _, _) {
-    if tries.read_root returned _ { lighting.is_dark() } else { lighting.is_shining() }
+  // It's never refused for want of a dark reading while the table has one that the settings allow.
+  claim fails Fault or curve.reflectance called or every darks.take_for(root, _, _, _) failed _ {
+    every dark in old @dark_table.readings { not darks.is_match(root, dark, old @settings) }
   }
 
-  claim every dark in @dark_table.readings { darks.is_kept_or_taken(dark, old @dark_table) }
-  claim before darks.subtract(_, dark) { darks.is_kept_or_taken(dark, old @dark_table) }
-
-  // Stuck pixels are looked for in the dark, and in the very reading that's subtracted.
-  claim before sticking.check(_, _) { lighting.is_dark() }
-  claim before sticking.find(_, used, _, _, _) {
-    last sticking.check returned latest and latest == used
-  }
-
+  // Stuck pixels are looked for in the very reading that's subtracted.
+  claim before sticking.find(_, used, _, _, _) { sticking.is_latest(used) }
   claim before darks.subtract(_, dark) {
     last sticking.find(checked, _, _, _, _) returned _ and checked == dark
-  }
-
-  // The curve is the root's light over the tile's, once the dark reading is taken out.
-  claim before darks.subtract(root, _) { tries.is_root(root) }
-  claim if succeeds {
-    @white is some(white) and any darks.subtract(root, dark) returned _ {
-      result.exposure == root.exposure
-        and result.temperature == root.temperature
-        and last sticking.find returned stuck
-        and curve.is_made_of(result, root, dark, white, stuck, @hardware)
-    }
-  }
-
-  // No curve comes from frames whose levels disagree.
-  claim before darks.subtract(root, _) { (old self).held_still(root) }
-
-  // Whatever took the light away, darkness never passes for a root.
-  claim if succeeds { not curve.is_mostly_dark(result.reflectance) }
-
-  // Nor does a curve with no numbers.
-  claim if succeeds { not curve.is_blank(result.reflectance) }
-
-  // A faulty pixel gets no number.
-  claim if succeeds {
-    @white is some(white)
-      and result.reflectance.size == white.map.size
-      and every i in 0..white.map.size { white.map[i] is :working or result.reflectance[i] is none }
   }
 
   lighting.darken()  // An earlier call may have left a lamp that wouldn't obey.
@@ -321,22 +286,13 @@ spec fn is_just_after_frames(time: Duration) -> Bool {
 
 // Measures spot after spot of a root, and sums them up. It asks the `Operator` before each.
 pub fn Driver.scan(edit self) -> Scan fails Fault | Refusal uses Instrument, Operator {
-  claim @white == old @white
-  claim (fails Fault) == has_faulted()
-  claim before Instrument.set_exposure(exposure) { capture.is_allowed(exposure, old @hardware) }
-
   // It's only refused for its reference, and before anything is asked.
   claim if fails Refusal(_) {
     last Driver.white_need returned some(_) and Operator.ask never called
   }
 
-  // The lamp is only lit for a spot that's ready, while the reference is fresh.
+  // The lamp is only lit for a spot that's ready.
   claim before Instrument.set_lamp(lamp) { lamp is :off or last Operator.ask returned :ready }
-  claim before Instrument.set_lamp(lamp) { lamp is :off or (old self).white_is_fresh() }
-  claim before Instrument.set_lamp(lamp) { lamp is :off or (old self).white_will_last() }
-  claim lighting.is_put_out()
-  claim fails Fault or lighting.is_dark()
-  claim before Instrument.read_frame(_) { lighting.is_off_or_warm(old @hardware.warmup) }
 
   // With the lamp on, it only waits within the idle limit, counted from just after a spot's frames.
   claim never uses Instrument.pause except [lighting.lit, asking.wait]
@@ -350,30 +306,10 @@ pub fn Driver.scan(edit self) -> Scan fails Fault | Refusal uses Instrument, Ope
     last Operator.ask returned :not_yet or lighting.is_new_warmup(wait, old @hardware.warmup)
   }
 
-  // Each root's tries start from the reference's exposure.
-  claim before tries.read_root(white, hardware, settings) {
-    old @white == white and hardware == old @hardware and settings == old @settings
-  }
-
-  // Each average has all its frames and spares, and they're judged by the reference's map.
-  claim before capture.average(hardware, settings, map, exposure) {
-    old @white is some(white)
-      and hardware == old @hardware
-      and settings == old @settings
-      and map == white.map
-      and (exposure == white.exposure or tries.is_half(exposure, white))
-  }
-
+  // Each average is a spot's try, which is read in the light, or a dark reading.
   claim never uses accumulator.Accumulator.offer except [capture.average]
-
-  // Each average is a spot's try or a dark reading.
   claim never uses capture.average except [Scanner.read_and_check_root, darks.take_at]
-
-  // Spots are read in the light. Dark readings, and checks for stuck pixels, are made in the dark.
   claim before Scanner.read_and_check_root(_, _) { lighting.is_shining() }
-  claim before sticking.check(_, _) { lighting.is_dark() }
-  claim before DarkTable.store(_, _, capacity) { capacity == old @settings.dark_readings }
-  claim every dark in @dark_table.readings { darks.is_kept_or_taken(dark, old @dark_table) }
 
   // A spot's frames come after its own "ready", and the check for stuck pixels after all of them.
   claim before Scanner.read_and_check_root(scanner, position) {
@@ -387,13 +323,9 @@ pub fn Driver.scan(edit self) -> Scan fails Fault | Refusal uses Instrument, Ope
   }
 
   claim before sticking.find(_, used, _, _, _) {
-    last sticking.check returned latest
-      and latest == used
+    sticking.is_latest(used)
       and after Scanner.read_and_check_root(_, _) returned _ { sticking.check returned _ }
   }
-
-  // No curve comes from frames whose levels disagree.
-  claim before curve.make(root, _, _, _, _) { (old self).held_still(root) }
 
   // Each curve is made as a single measurement's is, from its own spot's frames.
   claim before curve.make(_, _, white, _, hardware) {

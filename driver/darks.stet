@@ -85,6 +85,41 @@ fn Best.fall_back(self, refusal: Refusal) -> Size {
   }
 }
 
+// The settings allow this dark reading, and it's too near the root in temperature to spoil its
+// curve.
+spec fn will_do(root: Reading, dark: Reading, white: White, settings: Settings) -> Bool {
+  is_match(root, dark, settings) and distance(root, dark) <= white.harmless_drift(root.temperature)
+}
+
+pub spec fn none_will_do(
+  root: Reading,
+  table: DarkTable,
+  white: White,
+  settings: Settings,
+) -> Bool {
+  every dark in table.readings { not will_do(root, dark, white, settings) }
+}
+
+// It suits the root, and none that does is nearer in temperature, whether it's old or new. Unless
+// it will do, a new one has been tried.
+pub spec fn is_right_choice(
+  root: Reading,
+  dark: Reading,
+  table: DarkTable,
+  white: White,
+  settings: Settings,
+) -> Bool {
+  is_match(root, dark, settings)
+    and is_kept_or_taken(dark, table)
+    and (will_do(root, dark, white, settings) or take_for called)
+    and (every other in table.readings {
+      if is_match(root, other, settings) { distance(root, dark) <= distance(root, other) }
+    })
+    and (every take_for(_, _, _, _) returned fresh {
+      distance(root, dark) <= distance(root, fresh)
+    })
+}
+
 // Returns the position of the reading to subtract from a root. If that calls for a new one, the
 // light is put out for it, and it's kept unless the old one is nearer.
 pub fn DarkTable.choose(

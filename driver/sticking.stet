@@ -13,6 +13,8 @@ import ./settings { Drift, Settings }
 // What each pixel read in the dark just now.
 pub type Check { counts: List<i32>, exposure: Exposure, temperature: Temperature }
 
+pub spec fn is_latest(used: Check) -> Bool { last check returned latest and latest == used }
+
 // The light has to be out.
 pub fn check(white: White, hardware: Hardware) -> Check {
   claim (fails Fault) == has_faulted()
