@@ -50,15 +50,15 @@ A root here is a single measurement or a spot of a scan.
   refused for the reference.
 
 ### Dark readings
-- A root's new dark reading is taken after the lamp goes out, and gets no second try. Readings are
-  never interpolated.
-- If a new reading is saturated, or ends further from the root's temperature than an old one that
-  suits it, it's dropped and the old one is used. With no such old one, the root is refused if the new
-  one is saturated or ends beyond `max_dark_drift`.
-- Any other new reading goes in the table, and a full table drops its oldest.
+- A root's new dark reading is taken after the lamp goes out, and gets no second try.
+- If it's saturated, or ends further from the root's temperature than an old one that suits the root,
+  it's dropped and the old one is used. With no such old one, the root is refused if the new one is
+  saturated or ends beyond `max_dark_drift`.
+- Any other new reading goes in the table, and a full table drops its oldest. Readings are never
+  interpolated.
 - Before a scan lights the lamp, it takes a dark reading at the reference's exposure, if the present
-  temperature calls for one. That ages the reference, and the reading is kept however the temperature
-  moves. If it's saturated, and no old one suits, the spot is refused without lighting the lamp.
+  temperature calls for one. That ages the reference. If it's saturated, and no old one suits, the
+  spot is refused without lighting the lamp.
 
 ### Scans
 - The shutter stays open between the spots of a lighting.
