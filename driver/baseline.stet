@@ -1,7 +1,8 @@
 // Works out what each pixel should read in the dark. All counts here are in 256ths.
 //
 // A dark count is a steady offset plus dark current, which is proportional to the exposure. So a
-// pixel's dark counts lie on a line, and any two exposures give the rest.
+// pixel's dark counts lie on a line, and any two exposures give the rest. What is `inline` here was
+// measurably slower without it.
 
 import ../instrument { Exposure, Temperature }
 import ./accumulator { in_steps }
@@ -9,7 +10,7 @@ import ./capture { TwoFrames }
 import ./pixels { Pixel }
 import ./survey { Survey }
 
-data Point { exposure: Exposure, count: Int }
+data Point { exposure: Exposure, count: i32 }
 data Line { short: Point, long: Point }
 
 // From what a pixel read in two frames.
@@ -20,14 +21,16 @@ fn Line.new(short: Exposure, at_short: u16, long: Exposure, at_long: u16) -> Lin
   }
 }
 
-// The dark current that builds up in this time.
-fn Line.current_in(self, time: Duration) -> Int {
+// The dark current that builds up in this many microseconds.
+fn Line.current_in(self, micros: Int) -> Int {
+  require @short.exposure < @long.exposure
+
   gap = @long.exposure.micros() - @short.exposure.micros()
-  (@long.count - @short.count) * time.micros() / gap
+  (Int(@long.count) - @short.count) * micros / gap
 }
 
 fn Line.count_at(self, exposure: Exposure) -> Int {
-  @short.count + @current_in(exposure - @short.exposure)
+  @short.count + @current_in(exposure.micros() - @short.exposure.micros())
 }
 
 // All that a reference keeps of its survey.
@@ -49,21 +52,21 @@ pub data Expected { at_shortest: i32, healthy: Estimate }
 // Noise and rounding could put the truth `doubt` beyond the bounds.
 pub data Estimate { lowest: i32, highest: i32, doubt: i32 }
 
-pub fn Baseline.new(surveyed: Survey, white_exposure: Exposure) -> Baseline {
-  at_shortest = surveyed.short.lower()
+pub inline fn Baseline.new(surveyed: Survey, white_exposure: Exposure) -> Baseline {
+  short = surveyed.short
   Baseline {
     pixels: List.filled_by(surveyed.map.size, i => Expected {
-      at_shortest: in_steps(at_shortest[i]),
-      healthy: estimate(surveyed.short, surveyed.long, i, white_exposure),
+      at_shortest: in_steps(min(short.first[i], short.second[i])),
+      healthy: estimate(short, surveyed.long, i, white_exposure),
     }),
-    shortest_exposure: surveyed.short.exposure,
+    shortest_exposure: short.exposure,
     white_exposure,
     coolest: surveyed.coolest,
     warmest: surveyed.warmest,
   }
 }
 
-fn estimate(short: TwoFrames, long: TwoFrames, pixel: Size, exposure: Exposure) -> Estimate {
+inline fn estimate(short: TwoFrames, long: TwoFrames, pixel: Size, exposure: Exposure) -> Estimate {
   lower = in_steps(min(long.first[pixel], long.second[pixel]))
   higher = in_steps(max(long.first[pixel], long.second[pixel]))
   (one, other) = if can_follow_line(short.exposure, long.exposure, exposure) {
@@ -96,7 +99,7 @@ fn can_follow_line(short: Exposure, long: Exposure, wanted: Exposure) -> Bool {
 fn within_range(count: Int) -> i32 { i32(count.clamp(0, in_steps(65_535))) }
 
 // The line from a pixel's count at the shortest exposure to this one, at the reference's.
-fn Baseline.line_to(self, pixel: Size, count: i32) -> Line {
+inline fn Baseline.line_to(self, pixel: Size, count: i32) -> Line {
   Line {
     short: Point { exposure: @shortest_exposure, count: @pixels[pixel].at_shortest },
     long: Point { exposure: @white_exposure, count },
@@ -104,7 +107,7 @@ fn Baseline.line_to(self, pixel: Size, count: i32) -> Line {
 }
 
 // Returns what the reference's dark reading would have been at a shorter exposure.
-pub fn Baseline.scale_down(self, dark: [i32], exposure: Exposure) -> List<i32> {
+pub inline fn Baseline.scale_down(self, dark: [i32], exposure: Exposure) -> List<i32> {
   require dark.size == @pixels.size, @shortest_exposure <= exposure < @white_exposure
 
   List.filled_by(dark.size, i => i32(@line_to(i, dark[i]).count_at(exposure)))
@@ -113,13 +116,20 @@ pub fn Baseline.scale_down(self, dark: [i32], exposure: Exposure) -> List<i32> {
 // Returns the highest ratio of dark current to light in a reference, in ten-thousandths, and at
 // least 1. It leaves out pixels that get no number, and the offset, which doesn't drift.
 pub fn Baseline.dark_share(self, dark: [i32], light: [i32], map: [Pixel], usable: Int) -> Int {
+  require dark.size == @pixels.size, light.size == dark.size, map.size == dark.size
+
   // If the shortest exposure has most of the reference's dark current, the offset can't be told
   // from it, so all of the count is taken for dark current.
   has_slope = @white_exposure.micros() >= 2 * @shortest_exposure.micros()
   var highest = 1
   for i, count in dark {
     if map[i] is not :working or light[i] < usable { continue }
-    current = if has_slope { @line_to(i, count).current_in(@white_exposure) } else { Int(count) }
+    current = if has_slope {
+      @line_to(i, count).current_in(@white_exposure.micros())
+    } else {
+      Int(count)
+    }
+
     if 10_000 * current > highest * light[i] { highest = (10_000 * current).ceil_div(light[i]) }
   }
 

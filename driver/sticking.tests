@@ -3,7 +3,7 @@ import ./darks
 import ./white_tile
 
 fn jumps(earlier: i32, later: i32, warmer: Temperature) -> Bool {
-  Slack { margin: 400, drift: 0 }.between(25_000, 25_000 + warmer).is_jump(earlier, later)
+  has_jumped(earlier, later, Leeway.between(25_000, 25_000 + warmer, 0), 400)
 }
 
 test jumps {
